@@ -1,0 +1,126 @@
+// Finds the sung period in a difference function, much as the YIN algorithm does.
+
+// A vowel's strong harmonics reach to about the eighth. At a shorter period than this they're above
+// a third of the sample rate, where a dip can fall between two lags and be missed for its double.
+pub const shortest_reliable = 24
+
+// A dip is a run of lags at which the normalized curve is under this.
+const rim = 0.5
+
+// A block is unvoiced unless the curve gets down to this. A dip's floor is roughly the share of the
+// block's power that doesn't repeat, so this accepts a voice whose power is a quarter breath.
+const voiced_floor = 0.25
+
+const refining_fits = 3
+
+// `floor` is how low the curve gets, `lag` is where, and `end` is the first lag after the dip.
+type Dip { floor: F64, lag: Size, end: Size }
+
+// Returns how many lags `estimate` needs in order to see both sides of a dip at this period.
+pub fn lags_needed(longest_period: Size) -> Size { longest_period + longest_period / 16 + 3 }
+
+// Returns the period in samples, or none if the block doesn't repeat. `curve` is scratch space.
+pub fn estimate(differences: [Int], edit curve: [F64]) -> F64? {
+  require curve.size == differences.size
+
+  normalize(differences, edit curve)
+  dip = try first_deep_dip(curve)
+  refine(differences, dip.lag)
+}
+
+// Divides each difference by the mean of those up to it. The curve is then near 1 for noise and
+// near 0 at a period, however loud the block is.
+fn normalize(differences: [Int], edit curve: [F64]) {
+  require curve.size == differences.size
+
+  var total = 0.0
+  for lag, difference in differences {
+    total += F64(difference)
+    curve[lag] = if total > 0.0 { F64(difference) * F64(lag) / total } else { 1.0 }
+  }
+}
+
+// The search starts at the shortest lag, and not at the top of the singer's range. Otherwise a note
+// above the range would be reported an octave down, at its second dip.
+fn first_deep_dip(curve: [F64]) -> Dip? {
+  var lowest_floor = rim, from: Size = 0
+  while next_dip(curve, from) is some(dip) {
+    lowest_floor = min(lowest_floor, dip.floor)
+    from = dip.end
+  }
+
+  if lowest_floor > voiced_floor { return none }
+
+  from = 0
+  while next_dip(curve, from) is some(dip) {
+    if is_deep_enough(dip.floor, lowest_floor) { return dip }
+    from = dip.end
+  }
+
+  none
+}
+
+// A dip is judged against the deepest, since a fixed threshold fails both ways. Breath lifts every
+// dip, so that the period's can just miss the threshold while its double's just meets it. And in a
+// clean voice, a strong second harmonic can meet it at half the period.
+fn is_deep_enough(floor: F64, lowest_floor: F64) -> Bool { floor <= 1.1 * lowest_floor + 0.04 }
+
+// Returns the first dip at or after `from`, unless the curve ends while that's still falling.
+fn next_dip(curve: [F64], from: Size) -> Dip? {
+  var end = max(from, 1)
+  while end < curve.size and curve[end] >= rim { end += 1 }
+
+  var lag = end
+  while end < curve.size and curve[end] < rim {
+    if curve[end] < curve[lag] { lag = end }
+    end += 1
+  }
+
+  if lag + 1 >= curve.size { return none }
+  Dip { floor: floor_near(curve, lag), lag, end }
+}
+
+// Returns how low a dip gets between samples, by Lagrange's polynomial through the lags around its
+// lowest. A bright, high voice's dip is only a few lags wide. Three points would make that too
+// shallow, and it would lose to a multiple of the period that happened to fall on a sample.
+fn floor_near(curve: [F64], lag: Size) -> F64 {
+  require 1 <= lag < curve.size - 1
+
+  position = F64(lag) + lowest_point(curve[lag - 1], curve[lag], curve[lag + 1])
+  reach = min(6, min(lag, curve.size - 1 - lag))
+  var height = 0.0
+  for i in lag - reach..=lag + reach {
+    var weight = 1.0
+    for j in lag - reach..=lag + reach {
+      if j != i { weight *= (position - F64(j)) / F64(i - j) }
+    }
+
+    height += weight * curve[i]
+  }
+
+  max(height, 0.0)
+}
+
+// Places the period between samples. This uses the raw differences, since normalizing tilts a dip,
+// which would make a breathy voice seem sharp. A low voice's dip is so broad that breath hides its
+// slope from one lag to the next, so the points are spread in proportion to the period. Such a fit
+// is only true if it's centered on the dip, so each one centers the next.
+fn refine(differences: [Int], lag: Size) -> F64? {
+  step = max(1, lag / 40)
+  var period = F64(lag)
+  for _ in 0..refining_fits {
+    center = try period.round().to_int(step, differences.size - 1 - step)
+    before = F64(differences[center - step])
+    after = F64(differences[center + step])
+    period = F64(center) + F64(step) * lowest_point(before, F64(differences[center]), after)
+  }
+
+  period
+}
+
+// Returns where, from -1 to 1, the parabola with these heights at -1, 0 and 1 is lowest. If it
+// doesn't curve upward, that's taken to be the middle.
+fn lowest_point(before: F64, middle: F64, after: F64) -> F64 {
+  bend = before - 2.0 * middle + after
+  if bend > 0.0 { ((before - after) / (2.0 * bend)).clamp(-1.0, 1.0) } else { 0.0 }
+}
