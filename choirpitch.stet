@@ -1,3 +1,116 @@
 // Tracks a singer's pitch from blocks of audio, and says how far it is from the score's note.
 
 pub module
+
+import ./difference { max_block_size }
+import ./level
+import ./period
+
+// A tracker's memory grows with the sample rate, so this stops at the fastest audio converters.
+pub type SampleRate = Int where 1 <= it <= 768_000
+
+// An audible frequency.
+pub type Hz = Int where 20 <= it <= 20_000
+
+pub type Level = level.Level
+
+// One singer, and their microphone.
+pub data Settings {
+  sample_rate: SampleRate,
+  // The bottom of the singer's range. Leave room for them to be flat.
+  lowest_hz: Hz,
+  // The top of the singer's range.
+  highest_hz: Hz,
+  // A block whose root mean square is below this is silent. The default is about -50 dBFS.
+  gate: Level = 100,
+  // The pitch that the choir tunes to.
+  a4_hz: Hz = 440,
+}
+
+pub type BadSettings = empty_range | sample_rate_too_low(needed: Int)
+
+BadSettings is Shown {
+  fn text(self) -> Text {
+    match self {
+      :empty_range => "the voice's lowest frequency has to be below its highest"
+      :sample_rate_too_low(needed) => "this voice needs a sample rate of at least {needed}"
+    }
+  }
+}
+
+// These are failures, and not ranged types, since Rust allocates the message for a rejected
+// argument, and that would happen on the audio thread.
+pub type BadBlock = too_few_samples(needed: Int) | too_many_samples | not_a_note(Int)
+
+BadBlock is Shown {
+  fn text(self) -> Text {
+    match self {
+      :too_few_samples(needed) => "this voice needs blocks of at least {needed} samples"
+      :too_many_samples => "a block can have at most {max_block_size} samples"
+      :not_a_note(number) => "{number} isn't a MIDI note, from 0 to 127"
+    }
+  }
+}
+
+pub data Pitch {
+  // In samples.
+  period: F64,
+  hz: F64,
+  // How far the singer is above the target note. It's negative if they're flat.
+  cents: F64,
+}
+
+pub type Report =
+  // The block's level is below the gate.
+  | silent
+  // There's sound, but no pitch within the singer's range.
+  | unvoiced
+  | sung(Pitch)
+
+// A MIDI note number. Middle C is 60.
+type Note = Int where 0 <= it <= 127
+
+const a4_note = 69
+
+// Follows one singer. It has all the memory that it will need from the start.
+pub type Tracker { settings: Settings, differences: List<Int>, curve: List<F64> }
+  where curve.size == differences.size
+
+// This allocates, so call it before the audio starts.
+export fn Tracker.new(settings: Settings) -> Tracker fails BadSettings {
+  if settings.lowest_hz >= settings.highest_hz { fail :empty_range }
+  needed = settings.highest_hz * period.shortest_reliable
+  if settings.sample_rate < needed { fail :sample_rate_too_low(needed) }
+
+  lags = period.lags_needed(settings.sample_rate.ceil_div(settings.lowest_hz))
+  Tracker { settings, differences: List.filled(lags, 0), curve: List.filled(lags, 0.0) }
+}
+
+// The fewest samples that a block may have, which is a little over two of the longest periods.
+export fn Tracker.min_block_size(self) -> Int { 2 * @differences.size }
+
+// Analyses the singer's next block, against the MIDI note that the score expects.
+export fn Tracker.analyse(edit self, block: [i16], target: Int) -> Report fails BadBlock {
+  if block.size < @min_block_size() { fail :too_few_samples(@min_block_size()) }
+  if block.size > max_block_size { fail :too_many_samples }
+  note = Note.of(target) else fail :not_a_note(target)
+
+  if level.is_below(block, @settings.gate) { return :silent }
+  pitch = @estimate(block, note) else return :unvoiced
+  :sung(pitch)
+}
+
+// The target plays no part in finding the period, so that it can't hide a wrong note.
+fn Tracker.estimate(edit self, block: [i16], target: Note) -> Pitch? {
+  require @differences.size <= block.size <= max_block_size
+
+  difference.fill(block, edit @differences)
+  samples = try period.estimate(@differences, edit @curve)
+  hz = F64(@settings.sample_rate) / samples
+  if not F64(@settings.lowest_hz) <= hz <= F64(@settings.highest_hz) { return none }
+  Pitch { period: samples, hz, cents: cents_above(hz, target, @settings.a4_hz) }
+}
+
+fn cents_above(hz: F64, target: Note, a4_hz: Hz) -> F64 {
+  1200.0 * (hz / F64(a4_hz)).log2() - 100.0 * F64(target - a4_note)
+}
