@@ -5,6 +5,7 @@ pub module
 import ./difference { max_block_size }
 import ./level
 import ./period
+import ./settling { Run }
 
 // A tracker's memory grows with the sample rate, so this stops at the fastest audio converters.
 pub type SampleRate = Int where 1 <= it <= 768_000
@@ -65,6 +66,8 @@ pub type Report =
   | silent
   // There's sound, but no pitch within the singer's range.
   | unvoiced
+  // There's a pitch, but it hasn't been steady for long enough to trust.
+  | settling
   | sung(Pitch)
 
 // A MIDI note number. Middle C is 60.
@@ -73,7 +76,7 @@ type Note = Int where 0 <= it <= 127
 const a4_note = 69
 
 // Follows one singer. It has all the memory that it will need from the start.
-pub type Tracker { settings: Settings, differences: List<Int>, curve: List<F64> }
+pub type Tracker { settings: Settings, differences: List<Int>, curve: List<F64>, run: Run? = none }
   where curve.size == differences.size
 
 // This allocates, so call it before the audio starts.
@@ -95,9 +98,15 @@ export fn Tracker.analyse(edit self, block: [i16], target: Int) -> Report fails 
   if block.size > max_block_size { fail :too_many_samples }
   note = Note.of(target) else fail :not_a_note(target)
 
+  // A block with no pitch leaves no run behind, so the next onset has to settle again.
+  earlier = @run.take()
   if level.is_below(block, @settings.gate) { return :silent }
   pitch = @estimate(block, note) else return :unvoiced
-  :sung(pitch)
+
+  wait = settling.wait_at(@settings.sample_rate)
+  run = earlier?.extended(note, pitch.hz, block.size) else Run.start(note, pitch.hz, wait)
+  @run = run
+  if run.is_settled() { :sung(pitch) } else { :settling }
 }
 
 // The target plays no part in finding the period, so that it can't hide a wrong note.

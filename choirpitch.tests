@@ -1,4 +1,5 @@
-import ./voices { Voice, detuned }
+import random
+import ./voices { Timbre, Voice, detuned }
 
 const alto = Settings { sample_rate: 48_000, lowest_hz: 160, highest_hz: 750 }
 const block_size = 1024
@@ -79,4 +80,95 @@ test "a block has to be long enough, and its target has to be a note" {
   expect tracker.analyse(quiet, -1) fails :not_a_note(-1)
   expect tracker.analyse(quiet, 128) fails :not_a_note(128)
   expect tracker.analyse(quiet, each(0, 127)) == :silent
+}
+
+// Spells each report by one character, with `#` for a pitch.
+fn spelled(reports: [Report]) -> Text {
+  var text = ""
+  for report in reports {
+    text.add(match report {
+      :silent => "_"
+      :unvoiced => "h"
+      :settling => "."
+      :sung(_) => "#"
+    })
+  }
+
+  text
+}
+
+fn tone(hz: F64, blocks: Size) -> List<i16> { Voice { hz }.sing(blocks * block_size) }
+
+test "a pitch is held back for a tenth of a second, after a rest or a breath too" {
+  rest = List.filled(block_size, i16(0))
+  breath = Voice { hz: 220.0, level: 0.0, breath: 2000.0 }.sing(block_size)
+  samples = tone(220.0, 7) + rest + tone(220.0, 6) + breath + tone(220.0, 6)
+  expect spelled(track(samples)) == ".....##_.....#h.....#"
+}
+
+test "one block is never enough, however long it is" {
+  var tracker = Tracker.new(alto)
+  expect tracker.analyse(tone(220.0, 10), a3) == :settling
+  expect is_near(tracker.analyse(tone(220.0, 10), a3), 0.0)
+}
+
+test "a moment in another octave is never reported" {
+  expect spelled(track(tone(440.0, 4) + tone(220.0, 6))) == ".........#"
+  expect spelled(track(tone(220.0, 6) + tone(440.0, 1) + tone(220.0, 6))) == ".....#......#"
+}
+
+test "a new target has to settle, even a semitone away" {
+  var tracker = Tracker.new(alto)
+  _ = tracker.analyse(tone(220.0, 1), a3)
+  expect is_near(tracker.analyse(tone(220.0, 5), a3), 0.0)
+  expect tracker.analyse(tone(220.0, 1), a3 + 1) == :settling
+  expect is_near(tracker.analyse(tone(220.0, 5), a3 + 1), -100.0)
+}
+
+test "a refused block doesn't interrupt a note" {
+  var tracker = Tracker.new(alto)
+  _ = tracker.analyse(tone(220.0, 1), a3)
+  expect tracker.analyse([], a3) fails :too_few_samples(_)
+  expect tracker.analyse(tone(220.0, 1), 128) fails :not_a_note(_)
+  expect is_near(tracker.analyse(tone(220.0, 5), a3), 0.0)
+}
+
+test "a wide vibrato is reported without gaps, and averages to its center" {
+  voice = Voice { hz: detuned(220.0, -15.0), vibrato_cents: 90.0 }
+  reports = track(voice.sing(39 * block_size))  // Four cycles of it follow the settling.
+  cents = reports.filter_map(report => if report is :sung(pitch) { pitch.cents } else { none })
+  expect cents.size == 34
+  expect (cents.sum() / 34.0 + 15.0).abs() < 2.0
+}
+
+test "a note that swells out of breath is only reported near its pitch" (
+  seed: u16,
+  timbre: Timbre,
+) {
+  var rng = random.new(seed)
+  hz = detuned(220.0, 2000.0 * rng.float() - 400.0)
+  level = 300.0 + 8000.0 * rng.float()
+  attack = F64(rng.between(100, 8 * block_size))
+  voice = Voice { hz, timbre, level }.sing(15 * block_size, seed)
+  breath = Voice { hz, level: 0.0, breath: level / 2.0 }.sing(voice.size, seed)
+  samples = List.filled_by(voice.size, i => {
+    share = min(F64(i) / attack, 1.0)
+    mixed = share * F64(voice[i]) + (1.0 - 0.8 * share) * F64(breath[i])
+    i16(mixed.to_int_clamped(-32_768, 32_767))
+  })
+
+  reports = track(samples)
+  cents = 1200.0 * (hz / 220.0).log2()
+  expect reports.all(report => report is not :sung(_) or is_near(report, cents, 25.0))
+  expect is_near(reports[14], cents, 10.0)
+}
+
+test "any samples at all get a report that's in range" (pattern: [i16], first: i16, stretch: u8) {
+  wave = [first] + pattern
+  samples = List.filled_by(6 * block_size, i => wave[i / (1 + stretch % 64) % wave.size])
+  for report in track(samples) {
+    if report is :sung(pitch) {
+      expect 64.0 <= pitch.period <= 300.0 and pitch.cents.is_finite()
+    }
+  }
 }
