@@ -90,7 +90,7 @@ export fn Tracker.new(settings: Settings) -> Tracker fails BadSettings {
 }
 
 // The fewest samples that a block may have, which is a little over two of the longest periods.
-export fn Tracker.min_block_size(self) -> Int { 2 * @differences.size }
+export fn Tracker.min_block_size(self) -> Size { 2 * @differences.size }
 
 // Analyses the singer's next block, against the MIDI note that the score expects.
 export fn Tracker.analyse(edit self, block: [i16], target: Int) -> Report fails BadBlock {
