@@ -94,6 +94,10 @@ export fn Tracker.min_block_size(self) -> Size { 2 * @differences.size }
 
 // Analyses the singer's next block, against the MIDI note that the score expects.
 export fn Tracker.analyse(edit self, block: [i16], target: Int) -> Report fails BadBlock {
+  // **Safe on the audio thread.**
+  claim never allocates
+  claim never frees
+
   if block.size < @min_block_size() { fail :too_few_samples(@min_block_size()) }
   if block.size > max_block_size { fail :too_many_samples }
   note = Note.of(target) else fail :not_a_note(target)
