@@ -9,10 +9,14 @@ pub const max_block_size = 1 << 30
 fn plain_fill(block: [i16], edit differences: [Int]) {
   require differences.size <= block.size <= max_block_size
 
+  claim never panics  // So that `fill` has to match it on every block.
+
   window = block.size - differences.size
   for lag in 0..differences.size {
     var total = 0
     for i in 0..window {
+      invariant 0 <= total <= i * 65_535 * 65_535
+
       gap = Int(block[i]) - block[i + lag]
       total += gap * gap
     }
@@ -27,15 +31,49 @@ fn plain_fill(block: [i16], edit differences: [Int]) {
 pub fn fill(block: [i16], edit differences: [Int]) {
   require differences.size <= block.size <= max_block_size
 
-  tested claim same as plain_fill
+  claim same as plain_fill
 
   window = block.size - differences.size
   energy = correlation(block, 0, window)
   var shifted_energy = energy
   for lag in 0..differences.size {
+    invariant shifted_energy == products(block, lag, lag, window)
+    invariant differences == plain_fill.after(lag).differences
+
+    // After each sample, the plain sum is the same three terms over the samples so far.
+    prove every i in 0..window + 1 {
+      plain_fill.after(lag, i).total
+        == products(block, 0, 0, i) + products(block, lag, lag, i) - 2 * products(block, 0, lag, i)
+    }
+
+    proof energy_slides(block, lag, window)
+
     differences[lag] = energy + shifted_energy - 2 * correlation(block, lag, window)
     shifted_energy += square(block[lag + window]) - square(block[lag])
   }
+}
+
+// The sum of `block[first + i] * block[second + i]`, for each i below `count`.
+spec fn products(block: [i16], first: Int, second: Int, count: Int) -> Int {
+  require 0 <= first, 0 <= second, 0 <= count
+  require first + count <= block.size, second + count <= block.size
+  decreases count
+
+  claim -count * (1 << 30) <= result <= count * (1 << 30)
+
+  if count == 0 { return 0 }
+  last = count - 1
+  products(block, first, second, last) + Int(block[first + last]) * block[second + last]
+}
+
+proof fn energy_slides(block: [i16], lag: Int, window: Int) {
+  require 0 <= lag, 0 <= window, lag + window < block.size
+  decreases window
+
+  claim products(block, lag + 1, lag + 1, window)
+    == products(block, lag, lag, window) + square(block[lag + window]) - square(block[lag])
+
+  if window > 0 { energy_slides(block, lag, window - 1) }
 }
 
 fn square(sample: i16) -> Int { Int(sample) * sample }
@@ -48,8 +86,12 @@ const chunk_size = 256
 simd fn correlation(block: [i16], lag: Size, window: Size) -> Int {
   require lag + window <= block.size <= max_block_size
 
+  claim result == products(block, 0, lag, window)
+
   var total = 0, at = 0
   while at + chunk_size <= window {
+    invariant 0 <= at <= window and total == products(block, 0, lag, at)
+
     total += chunk_correlation(block, lag, at, chunk_size)
     at += chunk_size
   }
@@ -62,8 +104,12 @@ simd fn correlation(block: [i16], lag: Size, window: Size) -> Int {
 inline fn chunk_correlation(block: [i16], lag: Size, start: Size, count: Size) -> Int {
   require count <= chunk_size, start + count + lag <= block.size
 
+  claim result == products(block, 0, lag, start + count) - products(block, 0, lag, start)
+
   var high: i32 = 0, low: i32 = 0
   for i in start..start + count {
+    invariant Int(high) * 256 + low == products(block, 0, lag, i) - products(block, 0, lag, start)
+
     high += i32(block[i] >> 8) * i32(block[i + lag])
     low += i32(block[i] & 255) * i32(block[i + lag])
   }
