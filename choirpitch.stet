@@ -81,6 +81,8 @@ pub type Tracker { settings: Settings, differences: List<Int>, curve: List<F64>,
 
 // This allocates, so call it before the audio starts.
 export fn Tracker.new(settings: Settings) -> Tracker fails BadSettings {
+  claim if succeeds { result.settings == settings and result.run is none }
+
   if settings.lowest_hz >= settings.highest_hz { fail :empty_range }
   needed = settings.highest_hz * period.shortest_reliable
   if settings.sample_rate < needed { fail :sample_rate_too_low(needed) }
@@ -97,6 +99,30 @@ export fn Tracker.analyse(edit self, block: [i16], target: Int) -> Report fails 
   // **Safe on the audio thread.**
   claim never allocates
   claim never frees
+  claim never panics
+  claim terminates
+
+  // **Bad blocks.** Only these are refused, and they change nothing.
+  claim fails == not (old @min_block_size() <= block.size <= 1 << 30 and 0 <= target <= 127)
+  claim if fails { identical(self, old self) }
+  claim @settings == old @settings and @min_block_size() == old @min_block_size()
+
+  // **The gate.**
+  claim if succeeds { (result is :silent) == level.is_quiet(block, @settings.gate) }
+
+  // **The range.**
+  claim if succeeds and result is :sung(pitch) {
+    pitch.hz == F64(@settings.sample_rate) / pitch.period
+      and F64(@settings.lowest_hz) <= pitch.hz <= F64(@settings.highest_hz)
+  }
+
+  // **Settling.** A pitch always continues a run. proved.stet says what follows from that.
+  claim if succeeds and result is :sung(pitch) {
+    old @run is some(before)
+      and before.agrees_with(pitch.hz)
+      and @run is some(after)
+      and after.covers(pitch.hz)
+  }
 
   if block.size < @min_block_size() { fail :too_few_samples(@min_block_size()) }
   if block.size > max_block_size { fail :too_many_samples }

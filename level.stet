@@ -5,13 +5,29 @@ import ./difference { max_block_size }
 // A root mean square, in the samples' own units. 0 dBFS is 32,768, and -50 dBFS is about 100.
 pub type Level = Int where 0 <= it <= 32_768
 
+// The mean of the squares, less the square of the mean, is below the square of the gate.
+pub spec fn is_quiet(block: [i16], gate: Int) -> Bool {
+  size = block.size
+  energy = block.sum(sample => Int(sample) * sample)
+  size * energy - block.sum() * block.sum() < size * size * gate * gate
+}
+
 // A block's level is its root mean square about its own mean, so that a microphone's DC offset
 // can't hold the gate open. Both sides are squared and multiplied out, which keeps this exact.
 pub fn is_below(block: [i16], gate: Level) -> Bool {
   require block.size <= max_block_size
 
+  claim result == is_quiet(block, gate)
+
+  // Whatever its shape, a signal that never reaches the gate doesn't open it.
+  claim if block.size > 0 and block.all(sample => -gate < sample < gate) { result }
+
   var sum = 0, energy = 0
-  for sample in block {
+  for at, sample in block {
+    invariant sum == block[..at].sum() and energy == block[..at].sum(each => Int(each) * each)
+    invariant -at * 32_768 <= sum <= at * 32_768 and 0 <= energy <= at * (1 << 30)
+    invariant if block.all(each => -gate < each < gate) { energy <= at * (gate * gate - 1) }
+
     sum += sample
     energy += Int(sample) * sample
   }

@@ -45,6 +45,8 @@ fn normalize(differences: [Int], edit curve: [F64]) {
 fn first_deep_dip(curve: [F64]) -> Dip? {
   var lowest_floor = rim, from: Size = 0
   while next_dip(curve, from) is some(dip) {
+    decreases curve.size - from
+
     lowest_floor = min(lowest_floor, dip.floor)
     from = dip.end
   }
@@ -53,6 +55,8 @@ fn first_deep_dip(curve: [F64]) -> Dip? {
 
   from = 0
   while next_dip(curve, from) is some(dip) {
+    decreases curve.size - from
+
     if is_deep_enough(dip.floor, lowest_floor) { return dip }
     from = dip.end
   }
@@ -67,11 +71,13 @@ fn is_deep_enough(floor: F64, lowest_floor: F64) -> Bool { floor <= 1.1 * lowest
 
 // Returns the first dip at or after `from`, unless the curve ends while that's still falling.
 fn next_dip(curve: [F64], from: Size) -> Dip? {
+  claim if result is some(dip) { from < dip.end <= curve.size }
+
   var end = max(from, 1)
-  while end < curve.size and curve[end] >= rim { end += 1 }
+  while end < curve.size and not is_in_dip(curve[end]) { end += 1 }
 
   var lag = end
-  while end < curve.size and curve[end] < rim {
+  while end < curve.size and is_in_dip(curve[end]) {
     if curve[end] < curve[lag] { lag = end }
     end += 1
   }
@@ -79,6 +85,8 @@ fn next_dip(curve: [F64], from: Size) -> Dip? {
   if lag + 1 >= curve.size { return none }
   Dip { floor: floor_near(curve, lag), lag, end }
 }
+
+fn is_in_dip(height: F64) -> Bool { height < rim }
 
 // Returns how low a dip gets between samples, by Lagrange's polynomial through the lags around its
 // lowest. A bright, high voice's dip is only a few lags wide. Three points would make that too

@@ -52,3 +52,7 @@ test "the shortest dip wins if it's nearly as deep as the deepest" {
 test "a ripple on the way down isn't a dip of its own" {
   expect first_deep_dip([1.0, 1.0, 0.13, 0.12, 0.13, 0.11, 0.10, 0.11, 1.0])?.lag == 6
 }
+
+test "a height that isn't a number can't stall the search" {
+  expect first_deep_dip([1.0, 1.0, 0.0 / 0.0, 1.0, 1.0]) is none
+}

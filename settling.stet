@@ -8,10 +8,13 @@ pub fn wait_at(sample_rate: Size) -> Size { sample_rate.ceil_div(10) }
 
 // Consecutive blocks that have one target note, and whose estimates agree.
 pub type Run { target: Int, lowest_hz: F64, highest_hz: F64, samples_to_wait: Size }
+  claim 0.0 < @lowest_hz <= @highest_hz
 
 // The first block doesn't count toward the wait. The note may have begun anywhere in it, and
 // however long it is, it's only one estimate.
 pub fn Run.start(target: Int, hz: F64, wait: Size) -> Run {
+  require hz > 0.0
+
   Run { target, lowest_hz: hz, highest_hz: hz, samples_to_wait: wait }
 }
 
@@ -19,6 +22,10 @@ pub fn Run.start(target: Int, hz: F64, wait: Size) -> Run {
 // ends a run, or a singer who was about to move would be shown as out of tune by the whole
 // interval.
 pub fn Run.extended(self, target: Int, hz: F64, block_size: Size) -> Run? {
+  require hz > 0.0
+
+  claim if result is some(run) { run.covers(hz) and @agrees_with(hz) }
+
   lowest_hz = min(@lowest_hz, hz)
   highest_hz = max(@highest_hz, hz)
   if target != @target or highest_hz > whole_tone * lowest_hz { return none }
@@ -26,3 +33,12 @@ pub fn Run.extended(self, target: Int, hz: F64, block_size: Size) -> Run? {
 }
 
 pub fn Run.is_settled(self) -> Bool { @samples_to_wait == 0 }
+
+pub spec fn Run.covers(self, hz: F64) -> Bool { @lowest_hz <= hz <= @highest_hz }
+
+// Says that `hz` is within a whole tone of every estimate that the run could have had.
+pub spec fn Run.agrees_with(self, hz: F64) -> Bool {
+  every other: F64 {
+    if @covers(other) { hz <= whole_tone * other and other <= whole_tone * hz }
+  }
+}

@@ -1,0 +1,37 @@
+// Rules about a tracker's reports on two blocks in a row. Each is proved for any tracker and any
+// blocks, so nothing needs to call these.
+
+import ./choirpitch { Settings, Tracker }
+
+// A new tracker's first block is never reported as a pitch.
+pub fn first_block_is_held_back(settings: Settings, block: [i16], target: Int) -> Bool {
+  claim if succeeds { result }
+
+  var tracker = Tracker.new(settings)
+  tracker.analyse(block, target) is not :sung(_)
+}
+
+// Nor is the first block after a rest or a breath, or the first with a new target.
+pub fn onset_is_held_back(
+  edit tracker: Tracker,
+  first: [i16],
+  first_target: Int,
+  second: [i16],
+  second_target: Int,
+) -> Bool {
+  claim if succeeds { result }
+
+  before = tracker.analyse(first, first_target)
+  after = tracker.analyse(second, second_target)
+  is_onset = before is :silent | :unvoiced or first_target != second_target
+  not (is_onset and after is :sung(_))
+}
+
+// From one block to the next, a reported pitch never moves by more than a whole tone.
+pub fn pitch_never_jumps(edit tracker: Tracker, first: [i16], second: [i16], target: Int) -> Bool {
+  claim if succeeds { result }
+
+  :sung(before) = tracker.analyse(first, target) else return true
+  :sung(after) = tracker.analyse(second, target) else return true
+  after.hz <= 1.125 * before.hz and before.hz <= 1.125 * after.hz
+}
