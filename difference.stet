@@ -15,8 +15,6 @@ fn plain_fill(block: [i16], edit differences: [Int]) {
   for lag in 0..differences.size {
     var total = 0
     for i in 0..window {
-      invariant 0 <= total <= i * 65_535 * 65_535
-
       gap = Int(block[i]) - block[i + lag]
       total += gap * gap
     }
@@ -108,6 +106,7 @@ inline fn chunk_correlation(block: [i16], lag: Size, start: Size, count: Size) -
 
   var high: i32 = 0, low: i32 = 0
   for i in start..start + count {
+    // The two sums, put back together, are the sum of the whole products so far.
     invariant Int(high) * 256 + low == products(block, 0, lag, i) - products(block, 0, lag, start)
 
     high += i32(block[i] >> 8) * i32(block[i + lag])

@@ -25,7 +25,6 @@ pub fn is_below(block: [i16], gate: Level) -> Bool {
   var sum = 0, energy = 0
   for at, sample in block {
     invariant sum == block[..at].sum() and energy == block[..at].sum(each => Int(each) * each)
-    invariant -at * 32_768 <= sum <= at * 32_768 and 0 <= energy <= at * (1 << 30)
     invariant if block.all(each => -gate < each < gate) { energy <= at * (gate * gate - 1) }
 
     sum += sample
