@@ -71,7 +71,9 @@ fn is_deep_enough(floor: F64, lowest_floor: F64) -> Bool { floor <= 1.1 * lowest
 
 // Returns the first dip at or after `from`, unless the curve ends while that's still falling.
 fn next_dip(curve: [F64], from: Size) -> Dip? {
-  claim if result is some(dip) { from < dip.end <= curve.size }
+  claim if result is some(dip) {
+    from < dip.end <= curve.size and 1 <= dip.lag < curve.size - 1
+  }
 
   var end = max(from, 1)
   while end < curve.size and not is_in_dip(curve[end]) { end += 1 }
@@ -110,11 +112,12 @@ fn floor_near(curve: [F64], lag: Size) -> F64 {
 }
 
 // Places the period between samples. This uses the raw differences, since normalizing tilts a dip,
-// which would make a breathy voice seem sharp. A low voice's dip is so broad that breath hides its
-// slope from one lag to the next, so the points are spread in proportion to the period. Such a fit
-// is only true if it's centered on the dip, so each one centers the next.
+// which would make a breathy voice seem sharp. A fit to points that are far apart is only true if
+// it's centered on the dip, so each one centers the next.
 fn refine(differences: [Int], lag: Size) -> F64? {
-  step = max(1, lag / 40)
+  require 1 <= lag < differences.size - 1
+
+  step = fitting_step(differences, lag)
   var period = F64(lag)
   for _ in 0..refining_fits {
     center = try period.round().to_int(step, differences.size - 1 - step)
@@ -124,6 +127,23 @@ fn refine(differences: [Int], lag: Size) -> F64? {
   }
 
   period
+}
+
+// Returns how far apart to take a fit's points. A low voice's dip is so broad that breath hides its
+// slope from one lag to the next, so they spread until they're well above its floor. They go no
+// further, since a dip's sides are uneven if the window cuts through one of the voice's pulses.
+fn fitting_step(differences: [Int], lag: Size) -> Size {
+  require 1 <= lag < differences.size - 1
+
+  claim 1 <= result <= lag and lag + result < differences.size
+
+  widest = max(1, min(lag / 40, differences.size - 1 - lag))
+  for step in 1..widest {
+    sides = (F64(differences[lag - step]) + F64(differences[lag + step])) / 2.0
+    if sides > 2.0 * F64(differences[lag]) { return step }
+  }
+
+  widest
 }
 
 // Returns where, from -1 to 1, the parabola with these heights at -1, 0 and 1 is lowest. If it

@@ -56,3 +56,8 @@ test "a ripple on the way down isn't a dip of its own" {
 test "a height that isn't a number can't stall the search" {
   expect first_deep_dip([1.0, 1.0, 0.0 / 0.0, 1.0, 1.0]) is none
 }
+
+test "an edge at the start of the window doesn't skew the period" {
+  square_wave = List.filled_by(1500, i => if i % 680 < 340 { i16(-9000) } else { i16(9000) })
+  expect period_of(square_wave) is some(period) and (period - 680.0).abs() < 0.2
+}

@@ -16,7 +16,13 @@ impl Singer {
         let tracker = Tracker::new(settings)?;
         let block_size = tracker.min_block_size()?;
         let block = Vec::with_capacity(block_size);
-        Ok(Self { tracker, block, block_size, total_cents: 0.0, pitches: 0 })
+        Ok(Self {
+            tracker,
+            block,
+            block_size,
+            total_cents: 0.0,
+            pitches: 0,
+        })
     }
 
     /// Takes any number of samples from the audio callback. It doesn't allocate.

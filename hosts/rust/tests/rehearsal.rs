@@ -8,7 +8,9 @@ fn bass() -> Settings {
 
 #[test]
 fn the_demo_shows_who_is_flat() {
-    let output = Command::new(env!("CARGO_BIN_EXE_rehearsal")).output().unwrap();
+    let output = Command::new(env!("CARGO_BIN_EXE_rehearsal"))
+        .output()
+        .unwrap();
     assert!(output.status.success());
     assert_eq!(
         String::from_utf8(output.stdout).unwrap(),
@@ -24,7 +26,10 @@ fn singers_on_separate_threads_each_get_their_own_pitch() {
                 let mut singer = Singer::new(&bass()).unwrap();
                 singer.hear(&sing(note, cents, 3), note).unwrap();
                 let heard = singer.finish_note().unwrap();
-                assert!((heard - cents).abs() < 2.0, "{heard} cents, and not {cents}");
+                assert!(
+                    (heard - cents).abs() < 2.0,
+                    "{heard} cents, and not {cents}"
+                );
             });
         }
     });
@@ -32,9 +37,18 @@ fn singers_on_separate_threads_each_get_their_own_pitch() {
 
 #[test]
 fn bad_settings_are_refused() {
-    let backward = Tracker::new(&Settings { lowest_hz: 500, ..bass() });
-    assert!(matches!(backward, Err(stet::Error::Failed(BadSettings::EmptyRange))));
-    let inaudible = Tracker::new(&Settings { lowest_hz: 0, ..bass() });
+    let backward = Tracker::new(&Settings {
+        lowest_hz: 500,
+        ..bass()
+    });
+    assert!(matches!(
+        backward,
+        Err(stet::Error::Failed(BadSettings::EmptyRange))
+    ));
+    let inaudible = Tracker::new(&Settings {
+        lowest_hz: 0,
+        ..bass()
+    });
     assert!(matches!(inaudible, Err(stet::Error::Call(_))));
 }
 
@@ -42,8 +56,19 @@ fn bad_settings_are_refused() {
 fn a_tracker_carries_on_after_a_bad_block() {
     let mut tracker = Tracker::new(&bass()).unwrap();
     let short = tracker.analyse(&[0; 256], 45);
-    assert!(matches!(short, Err(stet::Error::Failed(BadBlock::TooFewSamples { needed: 1576 }))));
+    assert!(matches!(
+        short,
+        Err(stet::Error::Failed(BadBlock::TooFewSamples {
+            needed: 1576
+        }))
+    ));
     let no_note = tracker.analyse(&[0; 2048], i64::MIN);
-    assert!(matches!(no_note, Err(stet::Error::Failed(BadBlock::NotANote(i64::MIN)))));
-    assert!(matches!(tracker.analyse(&[0; 2048], 45), Ok(Report::Silent)));
+    assert!(matches!(
+        no_note,
+        Err(stet::Error::Failed(BadBlock::NotANote(i64::MIN)))
+    ));
+    assert!(matches!(
+        tracker.analyse(&[0; 2048], 45),
+        Ok(Report::Silent)
+    ));
 }

@@ -1,0 +1,48 @@
+//! The largest inputs that the library accepts, as full-scale square waves.
+use stet_choirpitch::{stet, BadBlock, Report, Settings, Tracker};
+
+fn square_wave(period: usize, size: usize) -> Vec<i16> {
+    let cycle: Vec<i16> = (0..period)
+        .map(|i| if i < period / 2 { i16::MIN } else { i16::MAX })
+        .collect();
+    let mut samples = cycle.repeat(size.div_ceil(period));
+    samples.truncate(size);
+    samples
+}
+
+/// Expects this period, to a tenth of a cent.
+fn assert_period(report: Report, period: f64) {
+    assert!(
+        matches!(&report, Report::Sung(pitch) if (1200.0 * (pitch.period / period).log2()).abs() < 0.1),
+        "{report:?}"
+    );
+}
+
+#[test]
+fn the_longest_block_is_analysed_and_one_more_sample_is_refused() {
+    let mut tracker = Tracker::new(&Settings::with_defaults(48_000, 1500, 2000)).unwrap();
+    let samples = square_wave(26, (1 << 30) + 1);
+    let too_long = tracker.analyse(&samples, 94);
+    assert!(matches!(
+        too_long,
+        Err(stet::Error::Failed(BadBlock::TooManySamples))
+    ));
+    assert!(matches!(
+        tracker.analyse(&samples[..1000], 94),
+        Ok(Report::Settling)
+    ));
+    assert_period(tracker.analyse(&samples[..1 << 30], 94).unwrap(), 26.0);
+}
+
+#[test]
+fn the_widest_range_at_the_fastest_rate() {
+    for period in [40, 38_000] {
+        let mut tracker = Tracker::new(&Settings::with_defaults(768_000, 20, 20_000)).unwrap();
+        let samples = square_wave(period, tracker.min_block_size().unwrap());
+        assert!(matches!(
+            tracker.analyse(&samples, 60),
+            Ok(Report::Settling)
+        ));
+        assert_period(tracker.analyse(&samples, 60).unwrap(), period as f64);
+    }
+}
