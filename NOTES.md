@@ -2,7 +2,7 @@
 
 ## Open questions
 - **Is a block a whole analysis window?** SPEC.md takes the difference function "over the block", so each block is analysed by itself, and has to hold a little over two of the singer's longest periods. An app with shorter audio callbacks has to gather them into blocks. "The running update" is taken to be the one from each lag to the next, within a block.
-- **What about a singer who is outside the declared range?** SPEC.md has no report for that, so they're unvoiced. A range should leave room for singing flat on its lowest note.
+- **What about a singer who is outside the declared range?** SPEC.md has no report for that, so they're unvoiced. A range should leave room for singing flat on its lowest note. Periods well below the range aren't searched, so a note down there whose second harmonic dominates can be reported an octave up.
 - **How deep is "deep enough", and when has an estimate "settled"?** SPEC.md gives no numbers. Ours were chosen on synthetic voices, and nobody has tried them on recordings.
 
 ## Rules that must always hold
@@ -13,3 +13,14 @@
 5. A breathy or quiet onset isn't reported an octave out: no pitch is reported until the estimate has settled.
 6. A flat singer is shown as flat, by the right number of cents.
 7. A block with a bad size or target note is refused, and changes nothing.
+
+## Other rules
+- A block's level is its root mean square about its own mean, so a DC offset doesn't count. With a gate of 0, nothing is silent.
+- A block is unvoiced if more than about a quarter of its power doesn't repeat.
+- A dip is deep enough if its floor is at most 1.1 times the deepest one's, plus 0.04, on a curve where noise is 1.
+- An estimate has settled once it has stayed within a whole tone for a tenth of a second after its first block. Until then the report is `settling`. Silence, an unvoiced block, a wider move or a new target starts the wait again.
+- The target doesn't steer the estimate, and may be outside the singer's range. Someone who sings an octave down, within their range, is reported at -1200 cents.
+- Notes are equal-tempered, and a target is a MIDI note from 0 to 127.
+- A range's ends and `a4_hz` are whole numbers from 20 to 20,000 Hz, and a range's bottom is below its top.
+- The sample rate is at most 768 kHz, and at least 24 times the top of the range. Below that, bright voices were put an octave down.
+- A block has at most 2^30 samples, which keeps its sums exact in 64 bits.

@@ -1,2 +1,57 @@
 # choirpitch
-Tracks a singer's pitch from blocks of audio, and says how far it is from the score's note.
+Tells a Rust rehearsal app how many cents each singer is above or below the score's note, from blocks of 16-bit samples. It finds the period from the block's difference function, takes the shortest one whose dip is deep enough, and refines it between samples.
+
+## Try it
+```sh
+stet release choirpitch.stet --lib rust -o dist/rust
+cargo run --release --manifest-path hosts/rust/Cargo.toml
+```
+Four synthetic altos hold an A:
+```text
+Ada    +3 cents  in tune
+Bea   -24 cents  flat
+Cleo  +15 cents  sharp
+Dora  not singing
+```
+
+## Use it
+Add `stet_choirpitch = { path = "dist/rust" }` to your dependencies, and make one tracker for each singer.
+```rust
+use stet_choirpitch::{Report, Settings, Tracker};
+
+fn main() -> Result<(), Box<dyn std::error::Error>> {
+    // Before the audio starts: the sample rate, and the voice's range in Hz.
+    let mut alto = Tracker::new(&Settings::with_defaults(48_000, 160, 750))?;
+    let microphone: Vec<i16> = (0..8192)
+        .map(|i| (8000.0 * (f64::from(i) * std::f64::consts::TAU * 217.0 / 48_000.0).sin()) as i16)
+        .collect();
+
+    // For each block, with the MIDI note that the score expects. 57 is the A at 220 Hz.
+    for block in microphone.chunks_exact(1024) {
+        match alto.analyse(block, 57)? {
+            Report::Sung(pitch) => println!("{:+.0} cents", pitch.cents), // -24 cents
+            Report::Settling | Report::Unvoiced | Report::Silent => {}
+        }
+    }
+    Ok(())
+}
+```
+- **Blocks** follow one another without overlapping, and have at least `min_block_size()` samples. At 48 kHz that's 642 for a range down to 160 Hz, and 1,576 for one down to 65 Hz. `Singer` in hosts/rust/src/lib.rs gathers shorter callbacks into blocks, and averages a note's reports to even out vibrato.
+- **Settings** also has `gate`, a root mean square in sample units (100, about -50 dBFS), and `a4_hz` (440).
+- **On the audio thread,** only call `analyse` and `min_block_size`. Making or dropping a tracker uses the heap, and so do printing and boxing an error.
+- **Speed.** On one x86-64 server core, a block of 2,048 samples, which lasts 43 ms, took about 65 µs for a bass and 30 µs for a soprano. hosts/rust/examples/timing.rs measures that.
+
+NOTES.md has the exact rules, and the open questions.
+
+## What's proved
+- The running update gives exactly the difference function that's summed sample by sample.
+- A reported period lies within the singer's range. The library checks that on every call, and reports anything else as unvoiced.
+- A block is reported as silent if its level is below the gate, and only then.
+- Analysing a block never allocates, frees or panics, and always ends.
+- A block is refused only if it's under `min_block_size()` or over 2^30 samples, or its target isn't a MIDI note. Such a block is always refused, and changes nothing.
+- No pitch is reported for a tracker's first block, the first after a silent or unvoiced one, or the first with a new target. Pitches that are reported for two blocks in a row, with one target, are within a whole tone.
+
+## What's only tested
+That a sung note gets a pitch at all, in the right octave and with the right cents, and how long it takes to settle. The tests use synthetic voices, and no recordings. At 48 kHz, clean ones come within 2 cents from 69 to 1,350 Hz. Breath scatters a single block's estimate by tens of cents at worst, so average over a note.
+
+Settings are checked at run time. The Rust caller is only tested, by test/hosts.sh, which also checks that the calls from Rust leave Rust's heap alone. Its longest block needs 2 GB of memory.

@@ -68,3 +68,7 @@ pub fn sing(note: i64, cents: f64, seconds: usize) -> Vec<i16> {
         })
         .collect()
 }
+
+#[cfg(doctest)]
+#[doc = include_str!("../../../README.md")]
+struct ReadmeExample;
