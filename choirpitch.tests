@@ -1,14 +1,24 @@
+import math { tau }
 import random
-import ./voices { Timbre, Voice, detuned }
+import ./voices { Entry, Timbre, Voice, detuned }
 
 const alto = Settings { sample_rate: 48_000, lowest_hz: 160, highest_hz: 750 }
+const soprano = Settings { sample_rate: 48_000, lowest_hz: 230, highest_hz: 1150 }
 const block_size = 1024
 const a3 = 57
 
-// Returns a new tracker's report on each block.
-fn track(samples: [i16], target: Int = a3, settings: Settings = alto) -> List<Report> {
+// Returns a new tracker's report on each whole block.
+fn track(
+  samples: [i16],
+  target: Int = a3,
+  settings: Settings = alto,
+  size: Size = block_size,
+) -> List<Report> {
   var tracker = Tracker.new(settings), reports = List<Report>()
-  for block in samples.chunks(block_size) { reports.push(tracker.analyse(block, target)) }
+  for block in samples[..samples.size / size * size].chunks(size) {
+    reports.push(tracker.analyse(block, target))
+  }
+
   reports
 }
 
@@ -161,6 +171,90 @@ test "a note that swells out of breath is only reported near its pitch" (
   cents = 1200.0 * (hz / 220.0).log2()
   expect reports.all(report => report is not :sung(_) or is_near(report, cents, 25.0))
   expect is_near(reports[14], cents, 10.0)
+}
+
+// Both are a little flat, and their breath is strongest halfway between their first two harmonics.
+const alto_entry = Entry {
+  hz: 345.0,
+  resonance_hz: 520.0,
+  seed: 2,
+  swell_seconds: 0.6,
+  final_breath: 150.0,
+  seconds: 1.0,
+}
+
+const soprano_entry = Entry {
+  hz: 518.0,
+  resonance_hz: 800.0,
+  seed: 1,
+  swell_seconds: 1.0,
+  final_breath: 150.0,
+  seconds: 1.5,
+}
+
+// Returns the cents of each reported pitch that's further than `tolerance` from `cents`.
+fn strays(reports: [Report], cents: F64, tolerance: F64) -> List<F64> {
+  reports.filter_map(report => {
+    :sung(pitch) = report else return none
+    if is_near(report, cents, tolerance) { none } else { pitch.cents }
+  })
+}
+
+test "an alto's breathy entry isn't put an octave down" {
+  samples = alto_entry.sing()
+  expect samples[..4] == [-10, -22, -46, -60]
+
+  reports = track(samples, 65, size: 2048)
+  expect strays(reports, -21.1, 25.0) == []
+  expect reports[20..23].all(report => is_near(report, -21.1, 3.0))
+}
+
+test "nor is it with other breaths, or in blocks of other sizes" {
+  size = each(642, 1024, 2048)
+  reports = track(Entry { ..alto_entry, seed: u32(each(1..21)) }.sing(), 65, size: size)
+  expect strays(reports, -21.1, 25.0) == []
+  expect reports[40_800.ceil_div(size)..].all(report => report is :sung(_))  // From 0.85 seconds.
+}
+
+test "nor is a soprano's slower one" {
+  reports = track(soprano_entry.sing(), 72, soprano)
+  expect strays(reports, -17.5, 25.0) == []
+  expect reports[59..70].all(report => report is :sung(_))
+}
+
+test "nor is a soprano who stays breathy" {
+  entry = Entry { ..soprano_entry, swell_seconds: 0.3, final_breath: 900.0, seconds: 1.0 }
+  expect strays(track(entry.sing(), 72, soprano, 2048), -17.5, 50.0) == []
+}
+
+test "an alto who is as breathy, but whose octave is plain, doesn't wait" {
+  entry = Entry {
+    hz: 435.0,
+    resonance_hz: 850.0,
+    seed: 1,
+    swell_seconds: 0.3,
+    final_breath: 900.0,
+    seconds: 1.0,
+  }
+
+  reports = track(entry.sing(), 69, size: 2048)
+  expect reports[5..23].all(report => is_near(report, -19.8, 50.0))
+}
+
+test "a breathy entry that really is an octave down is reported there" {
+  reports = track(Entry { ..alto_entry, hz: 172.5 }.sing(), 65, size: 2048)
+  expect reports[12..23].all(report => is_near(report, -1221.1, 5.0))
+}
+
+test "a strong second harmonic with no breath doesn't wait" {
+  reports = track(List.filled_by(48_000, i => {
+    phase = tau * 217.0 * F64(i) / 48_000.0
+    sample = 950.0 * phase.sin() + 3800.0 * (2.0 * phase).sin()
+    i16(sample.round().to_int() else panic("too loud"))
+  }))
+
+  expect spelled(reports[..5]) == "....."
+  expect reports[5..].all(report => is_near(report, -23.8, 1.0))
 }
 
 test "any samples at all get a report that's in range" (pattern: [i16], first: i16, stretch: u8) {

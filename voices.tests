@@ -47,3 +47,42 @@ pub fn Voice.sing(self, size: Size, seed: Int = 0) -> List<i16> {
 }
 
 pub fn detuned(hz: F64, cents: F64) -> F64 { hz * F64(2).pow(cents / 1200.0) }
+
+// A note at 48 kHz that swells out of breath. The breath has the color of a vowel.
+pub data Entry {
+  hz: F64,
+  resonance_hz: F64,  // Where the breath is strongest.
+  seed: u32,
+  swell_seconds: F64,
+  final_breath: F64,  // A root mean square. It starts at 1,200, and the tone ends at about 3,000.
+  seconds: F64,
+  first_harmonic: F64 = 3800.0,
+  second_harmonic: F64 = 1900.0,
+}
+
+pub fn Entry.sing(self) -> List<i16> {
+  air = colored_noise((@seconds * 48_000.0).to_int() else panic("too long"), @resonance_hz, @seed)
+  List.filled_by(air.size, i => {
+    swell = min(F64(i) / 48_000.0 / @swell_seconds, 1.0)
+    phase = tau * @hz * F64(i) / 48_000.0
+    tone = @first_harmonic * phase.sin() + @second_harmonic * (2.0 * phase).sin()
+    sample = swell * tone + (1200.0 + (@final_breath - 1200.0) * swell) * air[i]
+    i16(sample.round().to_int() else panic("too loud"))
+  })
+}
+
+// Returns noise that has rung through a resonance about 76 Hz wide, at a root mean square of 1.
+fn colored_noise(size: Size, resonance_hz: F64, seed: u32) -> List<F64> {
+  feedback = 2.0 * 0.995 * (tau * resonance_hz / 48_000.0).cos()
+  var air = List<F64>(), state = seed, last = 0.0, before_last = 0.0
+  for _ in 0..size {
+    state = state *% 1_664_525 +% 1_013_904_223
+    next = F64(state) / 4_294_967_296.0 - 0.5 + feedback * last - 0.995 * 0.995 * before_last
+    air.push(next)
+    before_last = last
+    last = next
+  }
+
+  level = (air.sum(each => each * each) / F64(size)).sqrt()
+  air.map(each => each / level)
+}
