@@ -257,6 +257,62 @@ test "a strong second harmonic with no breath doesn't wait" {
   expect reports[5..].all(report => is_near(report, -23.8, 1.0))
 }
 
+// Any note of a tenor's, an alto's or a soprano's, with breath that's strongest anywhere from an
+// octave below it to its third harmonic. The seeds are fixed, since noise can always mimic a tone
+// for a moment. README.md says how often that happens.
+test "whatever the color of the breath, an entry is reported in its own octave or not at all" {
+  var rng = random.new(each(0..150))
+  tenor = Settings { ..alto, lowest_hz: 110, highest_hz: 520 }
+  settings = [tenor, alto, soprano][rng.below(3)]
+  size = [Tracker.new(settings).min_block_size(), 1024, 2048, 4096][rng.below(4)]
+  hz = detuned(F64(settings.lowest_hz), 100.0 + 2400.0 * rng.float())
+  swell_seconds = 0.1 + 0.9 * rng.float()
+  has_cleared = rng.below(2) == 0
+  entry = Entry {
+    hz,
+    resonance_hz: hz * (0.5 + 2.5 * rng.float()),
+    seed: u32(rng.below(1 << 32)),
+    swell_seconds,
+    final_breath: if has_cleared { 150.0 } else { 150.0 + 1050.0 * rng.float() },
+    seconds: swell_seconds + 0.35,
+  }
+
+  reports = track(entry.sing(), rng.between(40, 90), settings, size)
+  cents = reports.map(report => cents_from(hz, report))
+
+  // Breath scatters an estimate, but a wrong period is at least a fifth away.
+  expect cents.all(off => (off else 0.0).abs() < 350.0)
+  if has_cleared {
+    expect cents[cents.size - 1] is some(off) and off.abs() < 25.0
+  }
+}
+
+fn cents_from(hz: F64, report: Report) -> F64? {
+  :sung(pitch) = report else return none
+  1200.0 * (pitch.hz / hz).log2()
+}
+
+test "breath doesn't move a note into the range, or down to a third of its pitch" {
+  (hz, resonance_hz, settings) = each((800.0, 1200.0, alto), (780.0, 1040.0, soprano))
+  entry = Entry { ..alto_entry, hz, resonance_hz, seed: u32(each(1..4)), final_breath: 900.0 }
+  reports = track(entry.sing(), 79, settings, 2048)
+  expect reports.all(report => (cents_from(hz, report) else 0.0).abs() < 50.0)
+}
+
+// Refusing every doubtful sound would pass the tests above, so these have to be heard on time.
+test "a voice whose octave is plain doesn't wait, despite a vibrato or a hiss" {
+  hz = each(170.0, 311.0, 700.0)
+  timbre = each(Timbre.all)
+  voice = each(Voice { hz, timbre, vibrato_cents: 60.0 }, Voice { hz, timbre, breath: 600.0 })
+  expect spelled(track(voice.sing(12 * block_size))) == ".....#######"
+}
+
+test "nor does a clean one at the lowest sample rate" {
+  voice = Voice { hz: each(690.0, 720.0, 735.0), timbre: each(Timbre.all), sample_rate: 18_000 }
+  settings = Settings { ..alto, sample_rate: 18_000 }
+  expect spelled(track(voice.sing(4 * block_size), a3, settings)) == "..##"
+}
+
 test "any samples at all get a report that's in range" (pattern: [i16], first: i16, stretch: u8) {
   wave = [first] + pattern
   samples = List.filled_by(6 * block_size, i => wave[i / (1 + stretch % 64) % wave.size])
