@@ -4,6 +4,7 @@ pub module
 
 import ./difference { max_block_size }
 import ./level
+import ./octave
 import ./period
 import ./settling { Run }
 
@@ -66,7 +67,7 @@ pub type Report =
   | silent
   // There's sound, but no pitch within the singer's range.
   | unvoiced
-  // There's a pitch, but it hasn't been steady for long enough to trust.
+  // There's a pitch, but it hasn't been steady for long enough to trust, or its octave is in doubt.
   | settling
   | sung(Pitch)
 
@@ -124,6 +125,11 @@ export fn Tracker.analyse(edit self, block: [i16], target: Int) -> Report fails 
       and after.covers(pitch.hz)
   }
 
+  // **The octave.**
+  claim if succeeds and result is :sung(pitch) {
+    not octave.is_in_doubt(block, @curve, pitch.period)
+  }
+
   if block.size < @min_block_size() { fail :too_few_samples(@min_block_size()) }
   if block.size > max_block_size { fail :too_many_samples }
   note = Note.of(target) else fail :not_a_note(target)
@@ -134,7 +140,8 @@ export fn Tracker.analyse(edit self, block: [i16], target: Int) -> Report fails 
   pitch = @estimate(block, note) else return :unvoiced
 
   wait = settling.wait_at(@settings.sample_rate)
-  run = earlier?.extended(note, pitch.hz, block.size) else Run.start(note, pitch.hz, wait)
+  var run = earlier?.extended(note, pitch.hz, block.size) else Run.start(note, pitch.hz, wait)
+  if octave.is_in_doubt(block, @curve, pitch.period) { run.doubt(@settings.sample_rate) }
   @run = run
   if run.is_settled() { :sung(pitch) } else { :settling }
 }

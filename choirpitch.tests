@@ -299,6 +299,32 @@ test "breath doesn't move a note into the range, or down to a third of its pitch
   expect reports.all(report => (cents_from(hz, report) else 0.0).abs() < 50.0)
 }
 
+test "a weak fundamental gets no pitch under a vowel's breath, until that clears" {
+  entry = Entry { ..alto_entry, hz: 217.0, first_harmonic: 950.0, second_harmonic: 3800.0 }
+  expect track(Entry { ..entry, final_breath: 900.0 }.sing()).all(report => report is not :sung(_))
+
+  reports = track(entry.sing())
+  expect strays(reports, -23.8, 10.0) == []
+  expect reports[33..].all(report => report is :sung(_))  // From 0.7 seconds.
+}
+
+test "a puff of breath in a held note only hides it until a twentieth of a second has followed" {
+  held_note = Entry {
+    ..alto_entry,
+    hz: 217.0,
+    swell_seconds: 0.001,
+    final_breath: 0.0,
+    first_harmonic: 950.0,
+    second_harmonic: 3800.0,
+  }
+
+  clear = held_note.sing()
+  breathy = Entry { ..held_note, final_breath: 600.0 }.sing()
+  samples =
+    List.filled_by(13 * block_size, i => if i / block_size == 7 { breathy[i] } else { clear[i] })
+  expect spelled(track(samples)) == ".....##...###"
+}
+
 // Refusing every doubtful sound would pass the tests above, so these have to be heard on time.
 test "a voice whose octave is plain doesn't wait, despite a vibrato or a hiss" {
   hz = each(170.0, 311.0, 700.0)

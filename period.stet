@@ -19,7 +19,8 @@ type Dip { floor: F64, lag: Size, end: Size }
 // Returns how many lags `estimate` needs in order to see both sides of a dip at this period.
 pub fn lags_needed(longest_period: Size) -> Size { longest_period + longest_period / 16 + 3 }
 
-// Returns the period in samples, or none if the block doesn't repeat. `curve` is scratch space.
+// Returns the period in samples, or none if the block doesn't repeat. It leaves the normalized
+// differences in `curve`.
 pub fn estimate(differences: [Int], edit curve: [F64]) -> F64? {
   require curve.size == differences.size
 

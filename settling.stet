@@ -32,6 +32,13 @@ pub fn Run.extended(self, target: Int, hz: F64, block_size: Size) -> Run? {
   Run { target, lowest_hz, highest_hz, samples_to_wait: max(@samples_to_wait - block_size, 0) }
 }
 
+// Holds the run back until a twentieth of a second has followed its latest block, whose octave is
+// in doubt. One plain block wouldn't do, since breath can pass for a tone for that long. The run
+// goes on, so that a singer whose breath clears quickly is reported no later for it.
+pub fn Run.doubt(edit self, sample_rate: Size) {
+  @samples_to_wait = max(@samples_to_wait, sample_rate.ceil_div(20))
+}
+
 pub fn Run.is_settled(self) -> Bool { @samples_to_wait == 0 }
 
 pub spec fn Run.covers(self, hz: F64) -> Bool { @lowest_hz <= hz <= @highest_hz }

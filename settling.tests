@@ -11,3 +11,11 @@ test "a slide ends a run, however small its steps are" {
   expect run.extended(57, 226.0, 10) is none
   expect run.extended(57, 191.0, 10) is none
 }
+
+test "a doubt holds a run back for a twentieth of a second, and never shortens its wait" {
+  (wait, needed) = each((0, 50), (30, 50), (100, 100))
+  var run = Run.start(57, 220.0, wait)
+  run.doubt(1000)
+  expect run.extended(57, 220.0, needed - 1)?.is_settled() == false
+  expect run.extended(57, 220.0, needed)?.is_settled() == true
+}

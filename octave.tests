@@ -1,0 +1,31 @@
+import ./difference
+import ./period
+import ./voices { Entry, Voice }
+
+// Returns whether the block's own period is in doubt, and which frequency that is.
+fn doubt_of(block: [i16]) -> (Bool, F64) {
+  var differences = List.filled(400, 0), curve = List.filled(400, 0.0)
+  difference.fill(block, edit differences)
+  samples = period.estimate(differences, edit curve) else panic("the block is unvoiced")
+  (is_in_doubt(block, curve, samples), 48_000.0 / samples)
+}
+
+test "a weak fundamental that's steady settles the octave, even under a hiss" {
+  voice = Voice { hz: 259.0, timbre: :strong_second, breath: each(0.0, 1000.0) }
+  (is_doubtful, hz) = doubt_of(voice.sing(2048))
+  expect not is_doubtful and (hz - 259.0).abs() < 2.0
+}
+
+test "breath that stands in for that voice's odd harmonics doesn't" {
+  entry = Entry {
+    hz: 518.0,
+    resonance_hz: 777.0,
+    seed: 1,
+    swell_seconds: 0.01,
+    final_breath: 900.0,
+    seconds: 0.2,
+  }
+
+  (is_doubtful, hz) = doubt_of(entry.sing().last_items(4096))
+  expect is_doubtful and (hz - 259.0).abs() < 2.0
+}
