@@ -1,9 +1,7 @@
 # Notes
 
 ## Open questions
-- **Is a block a whole analysis window?** SPEC.md takes the difference function "over the block", so each block is analysed by itself, and has to hold a little over two of the singer's longest periods. An app with shorter audio callbacks has to gather them into blocks. "The running update" is taken to be the one from each lag to the next, within a block.
-- **What about a singer who is outside the declared range?** SPEC.md has no report for that, so they're unvoiced. A range should leave room for singing flat on its lowest note. Periods well below the range aren't searched, so a note down there whose second harmonic dominates can be reported an octave up.
-- **How deep is "deep enough", and when has an estimate "settled"?** SPEC.md gives no numbers. Ours were chosen on synthetic voices, and nobody has tried them on recordings.
+- **Should plain voices wait, so that a weak fundamental is never heard an octave up?** A voice whose second harmonic dominates, under heavy breath of a vowel's color, can look just like an ordinary breathy voice an octave higher. Every threshold that we tried against it also delayed ordinary breathy voices, which have to be reported promptly. So it's still reported, as README.md says under "Limits".
 
 ## Rules that must always hold
 1. The difference function that the running update builds is exactly the one summed sample by sample.
@@ -15,6 +13,8 @@
 7. A block with a bad size or target note is refused, and changes nothing.
 
 ## Other rules
+- Each block is analysed by itself, and the running update is the one from each lag to the next.
+- A singer outside the declared range is unvoiced.
 - A block's level is its root mean square about its own mean, so a DC offset doesn't count. With a gate of 0, nothing is silent.
 - A block is unvoiced if more than about a quarter of its power doesn't repeat.
 - A dip is deep enough if its floor is at most 1.1 times the deepest one's, plus 0.04, on a curve where noise is 1.
