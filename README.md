@@ -47,13 +47,13 @@ NOTES.md has the exact rules, and the open questions.
 Breath with a vowel's color can pass for a harmonic of the octave below. So **if a half or a third of the period nearly fits too, what it leaves unexplained has to be a steady tone:** seven eighths of that has to repeat, not counting hiss. Otherwise the report is `Settling`, until the octave has been plain for a twentieth of a second. The rule only withholds pitches, and never changes one.
 
 These voices wait longer for it, or get no pitch. The figures are from synthetic entries.
-- **Breath that's strongest between two harmonics** gets no pitch for as long as it makes a lower octave fit better.
+- **A voice whose breath is strongest between two harmonics** gets no pitch for as long as that makes a lower octave fit better.
 - **A weak fundamental under a dominant second or third harmonic** waits for colored breath to clear. With a fundamental 12 dB below the second, that's typically 0.1 s longer. Such a voice is reported once the breath is about 25 dB below it, and seldom while it's within 15 dB. Plain hiss only causes short waits and gaps.
 - **Breath that's strongest on the second harmonic,** and at first louder than the tone, delays about 1 entry in 30, typically by 40 ms.
 - **A wide vibrato on a voice that's mostly upper harmonics** can leave gaps, or at worst no pitch, and more so in long blocks.
 
 ## Limits
-- **The rule misses breath that is itself as steady as a tone, or so heavy that the sung period hardly shows.** With a resonance 76 Hz wide, about 1 entry in 4,000 still had a pitch an octave down, where 1 in 12 would without the rule. The worst that we found is a note above 800 Hz with the resonance a fifth above it, at 1 in 65. A narrower resonance gets through more often.
+- **The rule misses breath that is itself as steady as a tone, or so heavy that the sung period hardly shows.** With a resonance 76 Hz wide, 1 of 4,000 entries still had a pitch an octave down, where 1 in 12 would be wrong without the rule. The worst that we found is a note above 800 Hz with the resonance a fifth above it, at 1 in 65. A narrower resonance gets through more often.
 - **The rule doesn't look for a longer period.** Heavy colored breath can hide a weak fundamental altogether, and the voice is then reported an octave up. With a fundamental 12 dB below the second, that happened in 3% to 12% of entries, by how breathy they stayed.
 - **Breath alone,** with a narrow resonance high in the singer's range, can be reported as a note there.
 - **A note far below the declared range can be heard an octave up,** if its second harmonic dominates, since periods that long aren't searched. Otherwise a singer outside the range is unvoiced, so leave room for singing flat on the lowest note.
@@ -68,6 +68,6 @@ These voices wait longer for it, or get no pitch. The figures are from synthetic
 - No pitch is reported for a block whose octave the library finds to be in doubt. That's checked on every call, and finding the doubt is only tested.
 
 ## What's only tested
-That a sung note gets a pitch at all, in the right octave and with the right cents, and how long it takes to settle. The tests use synthetic voices, with white and colored breath. The thresholds were chosen on those, and nobody has tried them on recordings. At 48 kHz, clean ones come within 2 cents from 69 to 1,350 Hz. Breath scatters a single block's estimate by tens of cents at worst, so average over a note.
+That a sung note gets a pitch at all, in the right octave and with the right cents, and how long it takes to settle. The tests use synthetic voices, with white and colored breath. The thresholds were chosen on those, and nobody has tried them on recordings. At 48 kHz, clean ones come within 2 cents from 69 to 1,350 Hz. Breath scatters a single block's estimate by tens of cents, and heavy colored breath by as much as a whole tone, so average over a note.
 
 Settings are checked at run time. The Rust caller is only tested, by test/hosts.sh, which also checks that the calls from Rust leave Rust's heap alone. Its longest block needs 2 GB of memory.
