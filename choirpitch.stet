@@ -29,6 +29,18 @@ pub data Settings {
   a4_hz: Hz = 440,
 }
 
+// The range isn't empty, and its shortest period is at least 24 samples.
+pub spec fn Settings.are_workable(self) -> Bool {
+  @lowest_hz < @highest_hz and @sample_rate >= 24 * @highest_hz
+}
+
+// The smallest block holds two of the longest periods, with three samples beyond each in which to
+// see its dip rise again. It's at most an eighth of a period longer than that.
+pub spec fn Settings.suits_min_block(self, size: Int) -> Bool {
+  longest_period = @sample_rate.ceil_div(@lowest_hz)
+  0 <= size - 2 * (longest_period + 3) <= longest_period / 8
+}
+
 pub type BadSettings = empty_range | sample_rate_too_low(needed: Int)
 
 BadSettings is Shown {
@@ -79,9 +91,12 @@ const a4_note = 69
 // Follows one singer. It has all the memory that it will need from the start.
 pub type Tracker { settings: Settings, differences: List<Int>, curve: List<F64>, run: Run? = none }
   where curve.size == differences.size
+  claim @settings.are_workable() and @settings.suits_min_block(2 * @differences.size)
 
 // This allocates, so call it before the audio starts.
 export fn Tracker.new(settings: Settings) -> Tracker fails BadSettings {
+  claim never panics
+  claim succeeds == settings.are_workable()
   claim if succeeds { result.settings == settings and result.run is none }
 
   if settings.lowest_hz >= settings.highest_hz { fail :empty_range }
@@ -93,7 +108,11 @@ export fn Tracker.new(settings: Settings) -> Tracker fails BadSettings {
 }
 
 // The fewest samples that a block may have, which is a little over two of the longest periods.
-export fn Tracker.min_block_size(self) -> Size { 2 * @differences.size }
+export fn Tracker.min_block_size(self) -> Size {
+  claim @settings.suits_min_block(result)
+
+  2 * @differences.size
+}
 
 // Analyses the singer's next block, against the MIDI note that the score expects.
 export fn Tracker.analyse(edit self, block: [i16], target: Int) -> Report fails BadBlock {

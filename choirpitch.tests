@@ -81,6 +81,25 @@ test "settings that can't work are refused" {
   expect Tracker.new(Settings { ..alto, sample_rate: 18_000 }).min_block_size() == 246
 }
 
+test "a refusal says what's wrong" {
+  expect "{BadSettings.empty_range}" == "the voice's lowest frequency has to be below its highest"
+  expect "{BadSettings.sample_rate_too_low(18_000)}"
+    == "this voice needs a sample rate of at least 18000"
+  expect "{BadBlock.too_few_samples(642)}" == "this voice needs blocks of at least 642 samples"
+  expect "{BadBlock.too_many_samples}" == "a block can have at most 1073741824 samples"
+  expect "{BadBlock.not_a_note(128)}" == "128 isn't a MIDI note, from 0 to 127"
+}
+
+test "the smallest block is enough to hear both ends of any range, at any usual sample rate" {
+  (lowest_hz, highest_hz) = each((65, 330), (110, 520), (230, 660))
+  sample_rate = each(16_000, 44_100, 96_000)
+  settings = Settings { sample_rate, lowest_hz, highest_hz }
+  size = Tracker.new(settings).min_block_size()
+  hz = each(detuned(F64(lowest_hz), 5.0), detuned(F64(highest_hz), -5.0))
+  reports = track(Voice { hz, sample_rate }.sing(sample_rate / 10 + 2 * size), a3, settings, size)
+  expect cents_from(hz, reports[reports.size - 1]) is some(off) and off.abs() < 2.0
+}
+
 test "a block has to be long enough, and its target has to be a note" {
   var tracker = Tracker.new(alto)
   quiet = List.filled(642, i16(0))

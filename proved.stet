@@ -1,7 +1,17 @@
-// Rules about a tracker's reports on two blocks in a row. Each is proved for any tracker and any
-// blocks, so nothing needs to call these.
+// Rules that take several calls to state. Each is proved for any tracker and any blocks, so nothing
+// needs to call these.
 
 import ./choirpitch { Settings, Tracker }
+
+// An app can rely on a block of 2,048 samples, at up to 48 kHz and for any voice down to 50 Hz.
+pub fn usual_block_is_accepted(settings: Settings, block: [i16], note: u8) {
+  require settings.sample_rate <= 48_000, settings.lowest_hz >= 50, block.size == 2048, note <= 127
+
+  claim if settings.are_workable() { succeeds }
+
+  var tracker = Tracker.new(settings)
+  _ = tracker.analyse(block, note)
+}
 
 // A new tracker's first block is never reported as a pitch.
 pub fn first_block_is_held_back(settings: Settings, block: [i16], target: Int) -> Bool {
