@@ -136,6 +136,12 @@ export fn Tracker.analyse(edit self, block: [i16], target: Int) -> Report fails 
       and F64(@settings.lowest_hz) <= pitch.hz <= F64(@settings.highest_hz)
   }
 
+  // **The cents.** An octave has 1,200 and a semitone 100, and the choir's A is MIDI note 69.
+  claim if succeeds and result is :sung(pitch) {
+    above_a4 = 1200.0 * (pitch.hz / F64(@settings.a4_hz)).log2()
+    identical(pitch.cents, above_a4 - 100.0 * F64(target - 69))
+  }
+
   // **Settling.** A pitch always continues a run. proved.stet says what follows from that.
   claim if succeeds and result is :sung(pitch) {
     old @run is some(before)
@@ -177,5 +183,15 @@ fn Tracker.estimate(edit self, block: [i16], target: Note) -> Pitch? {
 }
 
 fn cents_above(hz: F64, target: Note, a4_hz: Hz) -> F64 {
+  require 20.0 <= hz <= 20_000.0
+
+  // A singer who's flat is never shown as sharp, nor the reverse, and the cents lead back from the
+  // target to what was sung. These are only tested, since the prover can't follow a logarithm.
+  spec target_hz = F64(a4_hz) * F64(2).pow(F64(target - 69) / 12.0)
+
+  tested claim if hz < 0.999_999 * target_hz { result < 0.0 }
+  tested claim if hz > 1.000_001 * target_hz { result > 0.0 }
+  tested claim (target_hz * F64(2).pow(result / 1200.0) / hz - 1.0).abs() < 1e-12
+
   1200.0 * (hz / F64(a4_hz)).log2() - 100.0 * F64(target - a4_note)
 }

@@ -53,6 +53,19 @@ test "cents follow the choir's tuning and the sample rate" {
   expect is_near(held(Voice { hz: 207.5, sample_rate: 44_100 }, settings: baroque), 0.0)
 }
 
+test "the notes of a published table are in tune" {
+  (note, hz) = each((21, 27.5), (40, 82.4069), (60, 261.6256), (81, 880.0), (127, 12_543.854))
+  expect cents_above(hz, note, 440).abs() < 0.001
+}
+
+test "every note is 100 cents above the last, in any tuning" (a4_hz: Hz, sung_hz: Hz) {
+  expect cents_above(F64(a4_hz), 69, a4_hz) == 0.0
+  for note in 0..127 {
+    step = cents_above(F64(sung_hz), note, a4_hz) - cents_above(F64(sung_hz), note + 1, a4_hz)
+    expect (step - 100.0).abs() < 1e-9
+  }
+}
+
 test "a perfect tone is silent below the gate, and heard above it" {
   expect held(Voice { hz: 220.0, level: 90.0 }) == :silent
   expect is_near(held(Voice { hz: 220.0, level: 110.0 }), 0.0)
