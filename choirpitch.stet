@@ -41,6 +41,16 @@ pub spec fn Settings.suits_min_block(self, size: Int) -> Bool {
   0 <= size - 2 * (longest_period + 3) <= longest_period / 8
 }
 
+fn Settings.lags(self) -> Size { period.lags_needed(@sample_rate.ceil_div(@lowest_hz)) }
+
+// The period that a block has, if that's in the singer's range. It comes from the block and the
+// settings alone, so no target can steer it, and nor can an earlier block.
+pub spec fn Settings.period_in(self, block: [i16]) -> F64? {
+  if not @lags() <= block.size <= max_block_size { return none }
+  samples = try period.of(difference.of(block, @lags()))
+  if F64(@lowest_hz) <= F64(@sample_rate) / samples <= F64(@highest_hz) { samples } else { none }
+}
+
 pub type BadSettings = empty_range | sample_rate_too_low(needed: Int)
 
 BadSettings is Shown {
@@ -91,7 +101,9 @@ const a4_note = 69
 // Follows one singer. It has all the memory that it will need from the start.
 pub type Tracker { settings: Settings, differences: List<Int>, curve: List<F64>, run: Run? = none }
   where curve.size == differences.size
-  claim @settings.are_workable() and @settings.suits_min_block(2 * @differences.size)
+  claim @settings.are_workable() and @differences.size == @settings.lags()
+
+pub spec fn Tracker.is_set_to(self, settings: Settings) -> Bool { @settings == settings }
 
 // This allocates, so call it before the audio starts.
 export fn Tracker.new(settings: Settings) -> Tracker fails BadSettings {
@@ -103,7 +115,7 @@ export fn Tracker.new(settings: Settings) -> Tracker fails BadSettings {
   needed = settings.highest_hz * period.shortest_reliable
   if settings.sample_rate < needed { fail :sample_rate_too_low(needed) }
 
-  lags = period.lags_needed(settings.sample_rate.ceil_div(settings.lowest_hz))
+  lags = settings.lags()
   Tracker { settings, differences: List.filled(lags, 0), curve: List.filled(lags, 0.0) }
 }
 
@@ -129,6 +141,14 @@ export fn Tracker.analyse(edit self, block: [i16], target: Int) -> Report fails 
 
   // **The gate.**
   claim if succeeds { (result is :silent) == level.is_quiet(block, @settings.gate) }
+
+  // **The period.** Above the gate, a block is unvoiced only if it has none.
+  spec found = (old @settings).period_in(block)
+
+  claim if succeeds and result is not :silent { (result is :unvoiced) == (found is none) }
+  claim if succeeds and result is :sung(pitch) {
+    found is some(samples) and identical(pitch.period, samples)
+  }
 
   // **The range.**
   claim if succeeds and result is :sung(pitch) {

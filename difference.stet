@@ -4,17 +4,42 @@
 // One squared gap is under 2^32, so a sum of this many is exact in an Int.
 pub const max_block_size = 1 << 30
 
-// The definition, summed sample by sample. Every lag is summed over the same window, which is what
+// The definition, for this many lags. Every lag is summed over the same window, which is what
 // remains of the block once there's room for the longest lag.
+pub spec fn of(block: [i16], lags: Int) -> [Int] {
+  require 0 <= lags <= block.size <= max_block_size
+
+  claim result.size == lags and every total in result { 0 <= total <= 1 << 62 }
+
+  range_list(0, lags).map(lag => squared_gaps(block, lag, block.size - lags))
+}
+
+spec fn squared_gaps(block: [i16], lag: Int, count: Int) -> Int {
+  require 0 <= lag, 0 <= count, lag + count <= block.size
+  decreases count
+
+  claim 0 <= result <= count * (1 << 32)
+
+  if count == 0 { return 0 }
+  gap = Int(block[count - 1]) - block[count - 1 + lag]
+  squared_gaps(block, lag, count - 1) + gap * gap
+}
+
+// The same as code, summed sample by sample.
 fn plain_fill(block: [i16], edit differences: [Int]) {
   require differences.size <= block.size <= max_block_size
 
   claim never panics  // So that `fill` has to match it on every block.
+  claim differences == of(block, differences.size)
 
   window = block.size - differences.size
   for lag in 0..differences.size {
+    invariant every done in 0..lag { differences[done] == squared_gaps(block, done, window) }
+
     var total = 0
     for i in 0..window {
+      invariant total == squared_gaps(block, lag, i)
+
       gap = Int(block[i]) - block[i + lag]
       total += gap * gap
     }
@@ -30,6 +55,7 @@ pub fn fill(block: [i16], edit differences: [Int]) {
   require differences.size <= block.size <= max_block_size
 
   claim same as plain_fill
+  claim differences == of(block, differences.size)
 
   window = block.size - differences.size
   energy = correlation(block, 0, window)

@@ -24,9 +24,48 @@ pub fn lags_needed(longest_period: Size) -> Size { longest_period + longest_peri
 pub fn estimate(differences: [Int], edit curve: [F64]) -> F64? {
   require curve.size == differences.size
 
+  claim identical(curve, curve_of(differences))
+  claim identical(result, of(differences))
+
   normalize(differences, edit curve)
   dip = try first_deep_dip(curve)
   refine(differences, dip.lag)
+}
+
+// What `estimate` finds, which doesn't depend on what an earlier block left in the curve.
+pub spec fn of(differences: [Int]) -> F64? {
+  require fits_in_memory(differences)
+
+  dip = try first_deep_dip(curve_of(differences))
+  refine(differences, dip.lag)
+}
+
+pub spec fn curve_of(differences: [Int]) -> [F64] {
+  require fits_in_memory(differences)
+
+  claim result.size == differences.size
+
+  range_list(0, differences.size).map(lag => {
+    total = total_before(differences, lag + 1)
+    if total > 0.0 { F64(differences[lag]) * F64(lag) / total } else { 1.0 }
+  })
+}
+
+spec fn total_before(differences: [Int], lag: Int) -> F64 {
+  require fits_in_memory(differences), 0 <= lag <= differences.size
+  decreases lag
+
+  if lag == 0 {
+    0.0
+  } else {
+    total_before(differences, lag - 1) + F64(differences[lag - 1])
+  }
+}
+
+// A proof's lists and numbers have no limit, and code's do.
+pub spec fn fits_in_memory(differences: [Int]) -> Bool {
+  differences.size <= 1 << 48
+    and every difference in differences { Int.min_value() <= difference <= Int.max_value() }
 }
 
 // Divides each difference by the mean of those up to it. The curve is then near 1 for noise and
@@ -34,8 +73,13 @@ pub fn estimate(differences: [Int], edit curve: [F64]) -> F64? {
 fn normalize(differences: [Int], edit curve: [F64]) {
   require curve.size == differences.size
 
+  claim identical(curve, curve_of(differences))
+
   var total = 0.0
   for lag, difference in differences {
+    invariant identical(total, total_before(differences, lag))
+    invariant every done in 0..lag { identical(curve[done], curve_of(differences)[done]) }
+
     total += F64(difference)
     curve[lag] = if total > 0.0 { F64(difference) * F64(lag) / total } else { 1.0 }
   }

@@ -45,3 +45,29 @@ pub fn pitch_never_jumps(edit tracker: Tracker, first: [i16], second: [i16], tar
   :sung(after) = tracker.analyse(second, target) else return true
   after.hz <= 1.125 * before.hz and before.hz <= 1.125 * after.hz
 }
+
+// Two trackers with the same settings hear the same in a block, whatever their targets are and
+// whatever they heard before. So a target can't pull a wrong note toward itself.
+pub fn target_plays_no_part(
+  settings: Settings,
+  edit one: Tracker,
+  edit other: Tracker,
+  block: [i16],
+  target: Int,
+  other_target: Int,
+) -> ProofOnly<Bool> {
+  proved require one.is_set_to(settings) and other.is_set_to(settings)
+
+  claim if succeeds { result }
+
+  first = one.analyse(block, target)
+  second = other.analyse(block, other_target)
+  proof_only(
+    match (first, second) {
+      (:sung(a), :sung(b)) => identical(a.period, b.period) and a.hz == b.hz
+      (:sung(_) | :settling, :sung(_) | :settling) => true
+      (:silent, :silent) | (:unvoiced, :unvoiced) => true
+      else => false
+    }
+  )
+}
