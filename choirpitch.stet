@@ -51,6 +51,12 @@ pub spec fn Settings.period_in(self, block: [i16]) -> F64? {
   if F64(@lowest_hz) <= F64(@sample_rate) / samples <= F64(@highest_hz) { samples } else { none }
 }
 
+// The block leaves this period's octave in doubt.
+pub spec fn Settings.is_doubtful(self, block: [i16], samples: F64) -> Bool {
+  if not 2 * @lags() <= block.size <= max_block_size { return true }
+  octave.is_doubtful(block, period.curve_of(difference.of(block, @lags())), samples)
+}
+
 pub type BadSettings = empty_range | sample_rate_too_low(needed: Int)
 
 BadSettings is Shown {
@@ -171,9 +177,7 @@ export fn Tracker.analyse(edit self, block: [i16], target: Int) -> Report fails 
   }
 
   // **The octave.**
-  claim if succeeds and result is :sung(pitch) {
-    not octave.is_in_doubt(block, @curve, pitch.period)
-  }
+  claim if succeeds and result is :sung(pitch) { not @settings.is_doubtful(block, pitch.period) }
 
   if block.size < @min_block_size() { fail :too_few_samples(@min_block_size()) }
   if block.size > max_block_size { fail :too_many_samples }

@@ -29,3 +29,11 @@ test "breath that stands in for that voice's odd harmonics doesn't" {
   (is_doubtful, hz) = doubt_of(entry.sing().last_items(4096))
   expect is_doubtful and (hz - 259.0).abs() < 2.0
 }
+
+test "a remainder is steady if at most an eighth of it changes, worked out by hand" {
+  // The remainder is 3, 5 and then 1, 4. Its power is 15 + 4, and that of its change is 2 × 1.
+  expect is_remainder_steady([13, 10, 5, 4, 0], 1, 2)
+
+  // With 3, 4 and then 1, 3, the change is the same, and the power is only 12 + 3.
+  expect not is_remainder_steady([11, 8, 4, 3, 0], 1, 2)
+}
