@@ -6,7 +6,7 @@ import ./difference { max_block_size }
 import ./level
 import ./octave
 import ./period
-import ./settling { Run }
+import ./settling { Estimate, Run }
 
 // A tracker's memory grows with the sample rate, so this stops at the fastest audio converters.
 pub type SampleRate = Int where 1 <= it <= 768_000
@@ -57,6 +57,14 @@ pub spec fn Settings.is_doubtful(self, block: [i16], samples: F64) -> Bool {
   octave.is_doubtful(block, period.curve_of(difference.of(block, @lags())), samples)
 }
 
+internal spec fn Settings.estimate_of(self, block: [i16], target: Int) -> Estimate? {
+  require Int.min_value() <= target <= Int.max_value()
+
+  samples = try @period_in(block)
+  hz = F64(@sample_rate) / samples
+  Estimate { target, hz, size: block.size, is_in_doubt: @is_doubtful(block, samples) }
+}
+
 pub type BadSettings = empty_range | sample_rate_too_low(needed: Int)
 
 BadSettings is Shown {
@@ -105,9 +113,18 @@ type Note = Int where 0 <= it <= 127
 const a4_note = 69
 
 // Follows one singer. It has all the memory that it will need from the start.
-pub type Tracker { settings: Settings, differences: List<Int>, curve: List<F64>, run: Run? = none }
-  where curve.size == differences.size
+pub type Tracker {
+  settings: Settings,
+  differences: List<Int>,
+  curve: List<F64>,
+  run: Run? = none,
+  estimates: ProofOnly<List<Estimate>> = proof_only([]),
+} where curve.size == differences.size
   claim @settings.are_workable() and @differences.size == @settings.lags()
+  claim settling.sums_up(@run, @estimates, @settings.sample_rate)
+
+// The estimates of the latest blocks, back to where the wait last started.
+internal spec fn Tracker.heard(self) -> [Estimate] { @estimates }
 
 pub spec fn Tracker.is_set_to(self, settings: Settings) -> Bool { @settings == settings }
 
@@ -115,7 +132,7 @@ pub spec fn Tracker.is_set_to(self, settings: Settings) -> Bool { @settings == s
 export fn Tracker.new(settings: Settings) -> Tracker fails BadSettings {
   claim never panics
   claim succeeds == settings.are_workable()
-  claim if succeeds { result.settings == settings and result.run is none }
+  claim if succeeds { result.settings == settings and result.heard().size == 0 }
 
   if settings.lowest_hz >= settings.highest_hz { fail :empty_range }
   needed = settings.highest_hz * period.shortest_reliable
@@ -168,12 +185,12 @@ export fn Tracker.analyse(edit self, block: [i16], target: Int) -> Report fails 
     identical(pitch.cents, above_a4 - 100.0 * F64(target - 69))
   }
 
-  // **Settling.** A pitch always continues a run. proved.stet says what follows from that.
-  claim if succeeds and result is :sung(pitch) {
-    old @run is some(before)
-      and before.agrees_with(pitch.hz)
-      and @run is some(after)
-      and after.covers(pitch.hz)
+  // **Settling.** A block with a period gets a pitch if the estimates have settled, and only then.
+  claim if succeeds and result is :silent | :unvoiced { @heard().size == 0 }
+  claim if succeeds and result is :settling | :sung(_) {
+    @settings.estimate_of(block, target) is some(next)
+      and identical(@heard(), settling.joined((old self).heard(), next))
+      and (result is :sung(_)) == settling.have_settled(@heard(), @settings.sample_rate)
   }
 
   // **The octave.**
@@ -184,13 +201,17 @@ export fn Tracker.analyse(edit self, block: [i16], target: Int) -> Report fails 
   note = Note.of(target) else fail :not_a_note(target)
 
   // A block with no pitch leaves no run behind, so the next onset has to settle again.
+  spec before = @estimates
   earlier = @run.take()
+  @estimates = proof_only([])
   if level.is_below(block, @settings.gate) { return :silent }
   pitch = @estimate(block, note) else return :unvoiced
 
-  wait = settling.wait_at(@settings.sample_rate)
-  var run = earlier?.extended(note, pitch.hz, block.size) else Run.start(note, pitch.hz, wait)
-  if octave.is_in_doubt(block, @curve, pitch.period) { run.doubt(@settings.sample_rate) }
+  is_in_doubt = octave.is_in_doubt(block, @curve, pitch.period)
+  next = Estimate { target, hz: pitch.hz, size: block.size, is_in_doubt }
+  proof settling.keeps_up(earlier, before, next, @settings.sample_rate)
+  run = Run.after(earlier, next, @settings.sample_rate)
+  @estimates = proof_only(settling.joined(before, next))
   @run = run
   if run.is_settled() { :sung(pitch) } else { :settling }
 }
