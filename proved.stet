@@ -2,6 +2,10 @@
 // needs to call these.
 
 import ./choirpitch { Settings, Tracker }
+import ./level
+import ./settling { Estimate, agree, samples_after }
+
+pub data Block { samples: List<i16>, target: Int }
 
 // An app can rely on a block of 2,048 samples, at up to 48 kHz and for any voice down to 50 Hz.
 pub fn usual_block_is_accepted(settings: Settings, block: [i16], note: u8) {
@@ -35,6 +39,105 @@ pub fn onset_is_held_back(
   after = tracker.analyse(second, second_target)
   is_onset = before is :silent | :unvoiced or first_target != second_target
   not (is_onset and after is :sung(_))
+}
+
+// Whatever follows an onset's first block, none of it gets a pitch until it's a tenth of a second
+// long. That's for a new tracker, or one whose last block was silent or unvoiced.
+pub fn onset_waits(
+  settings: Settings,
+  edit tracker: Tracker,
+  onset: Block,
+  later: [Block],
+) -> Bool {
+  proved require tracker.is_set_to(settings) and tracker.heard().size == 0
+
+  claim if succeeds { result }
+
+  _ = tracker.analyse(onset.samples, onset.target)
+  var elapsed = 0
+  for block in later {
+    invariant tracker.is_set_to(settings)
+    invariant tracker.heard().size == 0 or samples_after(tracker.heard(), 0) <= elapsed
+
+    elapsed += block.samples.size
+    if 10 * elapsed >= settings.sample_rate { break }
+    if tracker.analyse(block.samples, block.target) is :sung(_) { return false }
+  }
+
+  true
+}
+
+// Nor does anything get a pitch in the twentieth of a second after a block in doubt.
+pub fn doubt_waits(
+  settings: Settings,
+  edit tracker: Tracker,
+  breathy: Block,
+  later: [Block],
+) -> Bool {
+  proved require tracker.is_set_to(settings)
+  proved require settings.estimate_of(breathy.samples, breathy.target) is some(estimate)
+    and estimate.is_in_doubt
+
+  claim if succeeds { result }
+
+  first = tracker.analyse(breathy.samples, breathy.target)
+  prove tracker.heard().size == 0 or samples_after(tracker.heard(), tracker.heard().size - 1) == 0
+  if first is :sung(_) { return false }
+  var elapsed = 0
+  spec var at = max(tracker.heard().size - 1, 0)
+  for block in later {
+    invariant tracker.is_set_to(settings)
+
+    // The block in doubt is at `at`, unless the wait has started again since.
+    invariant tracker.heard().size == 0
+      or (0 <= at < tracker.heard().size
+        and (at == 0 or tracker.heard()[at].is_in_doubt)
+        and samples_after(tracker.heard(), at) <= elapsed)
+
+    elapsed += block.samples.size
+    if 20 * elapsed >= settings.sample_rate { break }
+    report = tracker.analyse(block.samples, block.target)
+    spec at = if tracker.heard().size <= 1 { 0 } else { at }
+    prove tracker.heard().size == 0 or samples_after(tracker.heard(), at) <= elapsed
+    prove tracker.heard().size == 0 or at == 0 or tracker.heard()[at].is_in_doubt
+    if report is :sung(_) { return false }
+  }
+
+  true
+}
+
+// Nothing that a tracker has heard can leave it stuck. If a block is loud enough and has a period
+// whose octave is plain, holding it for another tenth of a second gets a pitch.
+pub fn held_note_is_reported(
+  settings: Settings,
+  edit tracker: Tracker,
+  note: Block,
+  estimate: Estimate,
+) -> Bool {
+  proved require tracker.is_set_to(settings) and not level.is_quiet(note.samples, settings.gate)
+  proved require identical(settings.estimate_of(note.samples, note.target), estimate)
+  proved require not estimate.is_in_doubt
+
+  claim terminates
+  claim if succeeds { result }
+
+  proof settling.tone_above_rises(estimate.hz, estimate.hz)
+  var report = tracker.analyse(note.samples, note.target)
+  var elapsed = 0
+  spec first = tracker.heard().size - 1
+  while 10 * elapsed < settings.sample_rate {
+    invariant tracker.is_set_to(settings) and 0 <= first < tracker.heard().size
+    invariant every other in tracker.heard() { agree(other, estimate) }
+    invariant every i in 0..first + 1 { samples_after(tracker.heard(), i) >= elapsed }
+    invariant every i in first..tracker.heard().size { not tracker.heard()[i].is_in_doubt }
+    invariant (report is :sung(_)) == settling.have_settled(tracker.heard(), settings.sample_rate)
+
+    proof settling.time_passes(tracker.heard(), estimate)
+    report = tracker.analyse(note.samples, note.target)
+    elapsed += note.samples.size
+  }
+
+  report is :sung(_)
 }
 
 // From one block to the next, a reported pitch never moves by more than a whole tone.

@@ -73,7 +73,7 @@ proof fn extremes_decide(run: Run, estimates: [Estimate], next: Estimate) {
   prove every i in 0..estimates.size { identical((estimates + [next])[i], estimates[i]) }
 }
 
-proof fn tone_above_rises(low: F64, high: F64) {
+pub proof fn tone_above_rises(low: F64, high: F64) {
   require 0.0 < low <= high
 
   claim low <= 1.125 * low <= 1.125 * high
@@ -93,17 +93,22 @@ proof fn wait_runs_down(wait: Size, estimates: [Estimate], next: Estimate, sampl
 
   claim is_wait_for(max(wait - next.size, for_doubt), longer, sample_rate)
 
-  prove every i in 0..estimates.size {
-    samples_after(longer, i) == samples_after(estimates, i) + next.size
-  } by {
-    prove identical(longer[i + 1..], estimates[i + 1..] + [next])
-  }
-
+  time_passes(estimates, next)
   prove every i in 0..estimates.size {
     max(owed(longer, i, sample_rate), 0) == max(owed(estimates, i, sample_rate) - next.size, 0)
   }
 
   prove owed(longer, estimates.size, sample_rate) == for_doubt
+}
+
+pub proof fn time_passes(estimates: [Estimate], next: Estimate) {
+  spec longer = estimates + [next]
+
+  claim every i in 0..estimates.size {
+    samples_after(longer, i) == samples_after(estimates, i) + next.size
+  } by {
+    prove identical(longer[i + 1..], estimates[i + 1..] + [next])
+  }
 }
 
 proof fn no_wait_is_settled(wait: Size, estimates: [Estimate], sample_rate: Size) {
