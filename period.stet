@@ -1,5 +1,7 @@
 // Finds the sung period in a difference function, much as the YIN algorithm does.
 
+part proofs/period
+
 // A vowel's strong harmonics reach to about the eighth. At a shorter period than this they're above
 // a third of the sample rate, where a dip can fall between two lags and be missed for its double.
 pub const shortest_reliable = 24
@@ -85,23 +87,84 @@ fn normalize(differences: [Int], edit curve: [F64]) {
   }
 }
 
+// The lag is the lowest of a dip, or the first of them in a tie, and isn't at the curve's end.
+spec fn is_bottom(curve: [F64], lag: Int) -> Bool {
+  1 <= lag < curve.size - 1 and curve[lag] < 0.5 and every other in 1..curve.size {
+    if is_one_dip(curve, min(lag, other), max(lag, other)) {
+      if other < lag { curve[lag] < curve[other] } else { curve[lag] <= curve[other] }
+    }
+  }
+}
+
+spec fn is_one_dip(curve: [F64], first: Int, last: Int) -> Bool {
+  require 0 <= first, last < curve.size
+
+  every i in first..last + 1 { curve[i] < 0.5 }
+}
+
+// There's a dip at this lag, and it's deep enough beside every other.
+spec fn rivals_the_deepest(curve: [F64], lag: Int) -> Bool {
+  require curve.size <= 1 << 48
+
+  is_bottom(curve, lag) and every other in 0..curve.size {
+    if is_bottom(curve, other) {
+      floor_near(curve, lag) <= 1.1 * floor_near(curve, other) + 0.04
+    }
+  }
+}
+
+// Every dip's floor is a number. That a real block's are is only tested.
+spec fn has_floors(curve: [F64]) -> Bool {
+  require curve.size <= 1 << 48
+
+  every lag in 0..curve.size {
+    if is_bottom(curve, lag) { floor_near(curve, lag) >= 0.0 }
+  }
+}
+
 // The search starts at the shortest lag, and not at the top of the singer's range. Otherwise a note
 // above the range would be reported an octave down, at its second dip.
 fn first_deep_dip(curve: [F64]) -> Dip? {
+  claim if result is some(dip) { 1 <= dip.lag < curve.size - 1 }
+
+  // There's a period if any dip gets down to a quarter, and it's the shortest that's deep enough.
+  claim if has_floors(curve) {
+    (result is not none)
+      == any lag in 0..curve.size { is_bottom(curve, lag) and floor_near(curve, lag) <= 0.25 }
+  }
+
+  claim if has_floors(curve) and result is some(dip) {
+    rivals_the_deepest(curve, dip.lag)
+      and every lag in 0..dip.lag { not rivals_the_deepest(curve, lag) }
+  }
+
   var lowest_floor = rim, from: Size = 0
+  spec var deepest = 0
   while next_dip(curve, from) is some(dip) {
+    invariant is_between_dips(curve, from)
+    invariant if has_floors(curve) { is_lowest_before(curve, from, lowest_floor, deepest) }
     decreases curve.size - from
 
+    spec deepest = if dip.floor < lowest_floor { dip.lag } else { deepest }
     lowest_floor = min(lowest_floor, dip.floor)
     from = dip.end
   }
 
   if lowest_floor > voiced_floor { return none }
 
+  prove if has_floors(curve) { is_deep_enough(floor_near(curve, deepest), lowest_floor) }
   from = 0
   while next_dip(curve, from) is some(dip) {
+    invariant is_between_dips(curve, from)
+    invariant if has_floors(curve) { from <= deepest }
+    invariant if has_floors(curve) {
+      every lag in 0..from { not rivals_the_deepest(curve, lag) }
+    }
+
     decreases curve.size - from
 
+    proof if has_floors(curve) { deepest_decides(curve, lowest_floor, deepest, dip.lag) }
+    prove if has_floors(curve) and deepest < dip.end { deepest == dip.lag }
     if is_deep_enough(dip.floor, lowest_floor) { return dip }
     from = dip.end
   }
@@ -116,17 +179,44 @@ fn is_deep_enough(floor: F64, lowest_floor: F64) -> Bool { floor <= 1.1 * lowest
 
 // Returns the first dip at or after `from`, unless the curve ends while that's still falling.
 fn next_dip(curve: [F64], from: Size) -> Dip? {
+  proved require is_between_dips(curve, from)
+
   claim if result is some(dip) {
     from < dip.end <= curve.size and 1 <= dip.lag < curve.size - 1
   }
 
-  var end = max(from, 1)
-  while end < curve.size and not is_in_dip(curve[end]) { end += 1 }
+  claim if result is some(dip) {
+    from <= dip.lag < dip.end
+      and is_between_dips(curve, dip.end)
+      and identical(dip.floor, floor_near(curve, dip.lag))
+  }
 
+  // No dip is passed over.
+  claim every lag in from..(result?.end else curve.size) {
+    is_bottom(curve, lag) == (lag == result?.lag)
+  }
+
+  var end = max(from, 1)
+  while end < curve.size and not is_in_dip(curve[end]) {
+    invariant max(from, 1) <= end and every i in max(from, 1)..end { not curve[i] < 0.5 }
+
+    end += 1
+  }
+
+  spec start = end
   var lag = end
   while end < curve.size and is_in_dip(curve[end]) {
+    invariant start <= lag and (lag < end or end == start) and lag <= end
+    invariant every i in start..end {
+      curve[lag] <= curve[i] < 0.5 and (i >= lag or curve[lag] < curve[i])
+    }
+
     if curve[end] < curve[lag] { lag = end }
     end += 1
+  }
+
+  prove every i in start..end { is_bottom(curve, i) == (i == lag and lag + 1 < curve.size) } by {
+    one_bottom(curve, start, lag, end, i)
   }
 
   if lag + 1 >= curve.size { return none }

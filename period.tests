@@ -61,3 +61,10 @@ test "an edge at the start of the window doesn't skew the period" {
   square_wave = List.filled_by(1500, i => if i % 680 < 340 { i16(-9000) } else { i16(9000) })
   expect period_of(square_wave) is some(period) and (period - 680.0).abs() < 0.2
 }
+
+// The claims on choosing a dip only cover curves whose floors are numbers.
+test "a floor is a number, whatever the differences are" (differences: [u64], shift: u8) {
+  var curve = List.filled(differences.size, 0.0)
+  normalize(differences.map(each => Int(each >> (2 + shift % 62))), edit curve)
+  for lag in 1..curve.size - 1 { expect floor_near(curve, lag) >= 0.0 }
+}

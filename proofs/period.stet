@@ -1,0 +1,62 @@
+// Lemmas for the search through a curve's dips.
+
+part of period
+
+// A search that starts here doesn't start partway through a dip.
+spec fn is_between_dips(curve: [F64], lag: Int) -> Bool {
+  lag <= 1 or lag >= curve.size or not curve[lag] < 0.5
+}
+
+// No dip before `end` goes below `floor`, which is the rim or else the floor of the dip at
+// `deepest`.
+spec fn is_lowest_before(curve: [F64], end: Int, floor: F64, deepest: Int) -> Bool {
+  require curve.size <= 1 << 48
+
+  0.0 <= floor <= 0.5
+    and (floor == 0.5 or (is_bottom(curve, deepest) and floor == floor_near(curve, deepest)))
+    and every lag in 0..end {
+      if is_bottom(curve, lag) { floor <= floor_near(curve, lag) }
+    }
+}
+
+// Of the dip from `start` to `end`, only the first of its lowest lags is a bottom.
+proof fn one_bottom(curve: [F64], start: Int, lowest: Int, end: Int, lag: Int) {
+  require 1 <= start <= lowest < end <= curve.size, start <= lag < end
+  require start == 1 or not curve[start - 1] < 0.5
+  require end == curve.size or not curve[end] < 0.5
+  require every i in start..end {
+    curve[lowest] <= curve[i] < 0.5 and (i >= lowest or curve[lowest] < curve[i])
+  }
+
+  claim is_bottom(curve, lag) == (lag == lowest and lag + 1 < curve.size)
+
+  prove is_one_dip(curve, min(lag, lowest), max(lag, lowest))
+  prove every other in 1..curve.size {
+    if is_one_dip(curve, min(lag, other), max(lag, other)) { start <= other < end }
+  }
+}
+
+// A dip that's deep enough beside the deepest is deep enough beside them all.
+proof fn deepest_decides(curve: [F64], lowest_floor: F64, deepest: Int, lag: Int) {
+  require curve.size <= 1 << 48, is_bottom(curve, lag)
+  require lowest_floor <= 0.25, is_lowest_before(curve, curve.size, lowest_floor, deepest)
+
+  claim rivals_the_deepest(curve, lag) == is_deep_enough(floor_near(curve, lag), lowest_floor)
+
+  allowance_rises(floor_near(curve, deepest), lowest_floor)
+  prove every other in 0..curve.size {
+    if is_bottom(curve, other) {
+      1.1 * lowest_floor + 0.04 <= 1.1 * floor_near(curve, other) + 0.04
+    }
+  } by {
+    if is_bottom(curve, other) { allowance_rises(lowest_floor, floor_near(curve, other)) }
+  }
+}
+
+proof fn allowance_rises(low: F64, high: F64) {
+  require 0.0 <= low <= high
+
+  claim 1.1 * low + 0.04 <= 1.1 * high + 0.04
+
+  prove 0.0 <= 1.1 * low <= 1.1 * high
+}
