@@ -252,16 +252,35 @@ fn floor_near(curve: [F64], lag: Size) -> F64 {
 fn refine(differences: [Int], lag: Size) -> F64? {
   require 1 <= lag < differences.size - 1
 
+  // It can't move a period out of its octave, and only gives up near either end of the lags.
+  spec furthest = 3 * max(1, lag / 40)
+
+  claim if result is some(period) { rounds_to_within(period, lag, furthest) }
+  claim if furthest <= lag < differences.size - furthest { result is not none }
+
   step = fitting_step(differences, lag)
   var period = F64(lag)
-  for _ in 0..refining_fits {
+  for fits in 0..refining_fits {
+    invariant rounds_to_within(period, lag, fits * step)
+
     center = try period.round().to_int(step, differences.size - 1 - step)
     before = F64(differences[center - step])
     after = F64(differences[center + step])
+    proof fit_stays_near(
+      center,
+      step,
+      differences[center - step],
+      differences[center],
+      differences[center + step],
+    )
     period = F64(center) + F64(step) * lowest_point(before, F64(differences[center]), after)
   }
 
   period
+}
+
+spec fn rounds_to_within(period: F64, lag: Int, distance: Int) -> Bool {
+  period.round().to_int() is some(nearest) and lag - distance <= nearest <= lag + distance
 }
 
 // Returns how far apart to take a fit's points. A low voice's dip is so broad that breath hides its
@@ -270,7 +289,7 @@ fn refine(differences: [Int], lag: Size) -> F64? {
 fn fitting_step(differences: [Int], lag: Size) -> Size {
   require 1 <= lag < differences.size - 1
 
-  claim 1 <= result <= lag and lag + result < differences.size
+  claim 1 <= result <= max(1, lag / 40) and lag + result < differences.size
 
   widest = max(1, min(lag / 40, differences.size - 1 - lag))
   for step in 1..widest {

@@ -60,3 +60,30 @@ proof fn allowance_rises(low: F64, high: F64) {
 
   prove 0.0 <= 1.1 * low <= 1.1 * high
 }
+
+// One fit moves the period by at most a step.
+proof fn fit_stays_near(center: Int, step: Int, before: Int, middle: Int, after: Int) {
+  require 1 <= step <= center <= 1 << 48
+  require every each in [before, middle, after] { Int.min_value() <= each <= Int.max_value() }
+
+  spec offset = lowest_point(F64(before), F64(middle), F64(after))
+
+  claim rounds_to_within(F64(center) + F64(step) * offset, center, step)
+
+  quotient_is_a_number(
+    F64(before) - F64(after),
+    2.0 * (F64(before) - 2.0 * F64(middle) + F64(after)),
+  )
+  prove -1.0 <= offset <= 1.0
+  rounds_near(center, step, offset)
+}
+
+proof fn rounds_near(center: Int, step: Int, offset: F64) {
+  require 1 <= step <= center <= 1 << 48, -1.0 <= offset <= 1.0
+
+  claim rounds_to_within(F64(center) + F64(step) * offset, center, step)
+}
+
+proof fn quotient_is_a_number(top: F64, bottom: F64) {
+  claim if top.abs() <= 1e20 and bottom > 0.0 { top / bottom == top / bottom }
+}
