@@ -1,7 +1,8 @@
 import math { tau }
 import random
-import ./voices { Entry, Timbre, Voice, detuned }
+import ./voices { Entry, Throat, Timbre, Voice, Vowel, detuned }
 
+const bass = Settings { sample_rate: 48_000, lowest_hz: 65, highest_hz: 400 }
 const alto = Settings { sample_rate: 48_000, lowest_hz: 160, highest_hz: 750 }
 const soprano = Settings { sample_rate: 48_000, lowest_hz: 230, highest_hz: 1150 }
 const block_size = 1024
@@ -369,6 +370,37 @@ test "nor does a clean one at the lowest sample rate" {
   voice = Voice { hz: each(690.0, 720.0, 735.0), timbre: each(Timbre.all), sample_rate: 18_000 }
   settings = Settings { ..alto, sample_rate: 18_000 }
   expect spelled(track(voice.sing(4 * block_size), a3, settings)) == "..##"
+}
+
+// Returns how many cents from the sung pitch each of 14 blocks is reported.
+fn heard_from(throat: Throat, settings: Settings, seed: Int = 0) -> List<F64?> {
+  track(throat.sing(14 * 2048, seed), a3, settings, 2048)
+    .map(report => cents_from(throat.hz, report))
+}
+
+test "a voice whose periods differ a little is reported steadily, and averages to its pitch" {
+  (hz, settings) = each((73.0, bass), (131.0, bass), (196.0, alto), (392.0, alto), (784.0, soprano))
+  throat = Throat { hz, vowel: each(Vowel.all), jitter: 0.005, shimmer: 0.03 }
+  cents = heard_from(throat, settings)[4..].filter_map(off => off)
+  expect cents.size == 10
+  expect cents.all(off => off.abs() < 25.0)
+  expect (cents.sum() / 10.0).abs() < 5.0
+}
+
+test "a rough voice is reported in its own octave or not at all" {
+  var rng = random.new(each(0..40))
+  settings = [bass, alto, soprano][rng.below(3)]
+  hz = detuned(F64(settings.lowest_hz), 100.0 + 2400.0 * rng.float())
+  throat = Throat { hz, vowel: Vowel.all[rng.below(5)], jitter: 0.02, shimmer: 0.08 }
+  expect heard_from(throat, settings, rng.below(1000)).all(off => (off else 0.0).abs() < 100.0)
+}
+
+// This is a limit that README.md gives. Uneven puffs ring the vowel's first resonance, which here
+// is about an octave below the note, just as breath would.
+test "a voice that's far above its vowel's first resonance gets no pitch while its puffs are uneven" {
+  throat = Throat { hz: 662.0, vowel: :ee, jitter: 0.005, shimmer: 0.08 }
+  expect heard_from(throat, soprano).all(off => off is none)
+  expect heard_from(Throat { ..throat, shimmer: 0.03 }, soprano)[4..].all(off => off is not none)
 }
 
 test "any samples at all get a report that's in range" (pattern: [i16], first: i16, stretch: u8) {

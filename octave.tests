@@ -1,6 +1,6 @@
 import ./difference
 import ./period
-import ./voices { Entry, Voice }
+import ./voices { Entry, Throat, Voice }
 
 // Returns whether the block's own period is in doubt, and which frequency that is.
 fn doubt_of(block: [i16]) -> (Bool, F64) {
@@ -28,6 +28,12 @@ test "breath that stands in for that voice's odd harmonics doesn't" {
 
   (is_doubtful, hz) = doubt_of(entry.sing().last_items(4096))
   expect is_doubtful and (hz - 259.0).abs() < 2.0
+}
+
+test "nor does a resonance about an octave below the note, which uneven puffs have set ringing" {
+  throat = Throat { hz: 662.0, vowel: :ee, jitter: 0.005, shimmer: 0.08 }
+  (is_doubtful, hz) = doubt_of(throat.sing(4096, 0).last_items(2048))
+  expect is_doubtful and (hz - 331.0).abs() < 2.0
 }
 
 test "a remainder is steady if at most an eighth of it changes, worked out by hand" {

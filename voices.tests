@@ -1,6 +1,6 @@
 // Synthetic voices, for the tests of other modules.
 
-import math { tau }
+import math { pi, tau }
 import random
 
 // The amplitudes of a voice's first eight harmonics.
@@ -85,4 +85,61 @@ fn colored_noise(size: Size, resonance_hz: F64, seed: u32) -> List<F64> {
 
   level = (air.sum(each => each * each) / F64(size)).sqrt()
   air.map(each => each / level)
+}
+
+// A vowel's first three resonances, in Hz.
+pub table Vowel | formants: [F64; 3] {
+  ah            | [730.0, 1090.0, 2440.0]
+  eh            | [530.0, 1840.0, 2480.0]
+  ee            | [270.0, 2290.0, 3010.0]
+  oh            | [570.0, 840.0, 2410.0]
+  oo            | [300.0, 870.0, 2240.0]
+}
+
+const formant_widths = [80.0, 100.0, 140.0]
+
+// A voice at 48 kHz that's made as a real one is, by puffs of air that ring through a vowel. No two
+// of its periods are alike, and it has harmonics all the way up.
+pub data Throat {
+  hz: F64,
+  vowel: Vowel,
+  jitter: F64,   // The standard deviation of a period's length, as a share of it.
+  shimmer: F64,  // The same for a puff's strength.
+}
+
+pub fn Throat.sing(self, size: Size, seed: Int) -> List<i16> {
+  var rng = random.new(seed), sound = List<F64>()
+  var period = 48_000.0 / @hz, strength = 1.0, since_opening = 0.0, last_flow = 0.0
+  for _ in 0..size {
+    flow = strength * puff(since_opening / period)
+    sound.push(flow - last_flow)  // The lips radiate the change in the flow.
+    last_flow = flow
+    since_opening += 1.0
+    if since_opening >= period {
+      since_opening -= period
+      period = 48_000.0 / @hz * (1.0 + @jitter * rng.normal())
+      strength = 1.0 + @shimmer * rng.normal()
+    }
+  }
+
+  for i, hz in @vowel.formants { resonate(edit sound, hz, formant_widths[i]) }
+  gain = 3000.0 / (sound.sum(each => each * each) / F64(size)).sqrt()
+  sound.map(each => i16((gain * each).round().to_int() else panic("too loud")))
+}
+
+// Rosenberg's pulse. The folds open slowly, snap shut, and stay shut for the rest of the period.
+fn puff(phase: F64) -> F64 {
+  if phase < 0.4 { return 0.5 - 0.5 * (pi * phase / 0.4).cos() }
+  if phase < 0.56 { (pi * (phase - 0.4) / 0.32).cos() } else { 0.0 }
+}
+
+fn resonate(edit sound: [F64], hz: F64, width_hz: F64) {
+  decay = (-pi * width_hz / 48_000.0).exp()
+  feedback = 2.0 * decay * (tau * hz / 48_000.0).cos()
+  var last = 0.0, before_last = 0.0
+  for edit sample in sound {
+    sample += feedback * last - decay * decay * before_last
+    before_last = last
+    last = sample
+  }
 }
