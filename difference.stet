@@ -38,8 +38,6 @@ fn plain_fill(block: [i16], edit differences: [Int]) {
 
     var total = 0
     for i in 0..window {
-      invariant total == squared_gaps(block, lag, i)
-
       gap = Int(block[i]) - block[i + lag]
       total += gap * gap
     }

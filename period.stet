@@ -80,7 +80,6 @@ fn normalize(differences: [Int], edit curve: [F64]) {
   var total = 0.0
   for lag, difference in differences {
     invariant identical(total, total_before(differences, lag))
-    invariant every done in 0..lag { identical(curve[done], curve_of(differences)[done]) }
 
     total += F64(difference)
     curve[lag] = if total > 0.0 { F64(difference) * F64(lag) / total } else { 1.0 }
@@ -141,7 +140,6 @@ fn first_deep_dip(curve: [F64]) -> Dip? {
   var lowest_floor = rim, from: Size = 0
   spec var deepest = 0
   while next_dip(curve, from) is some(dip) {
-    invariant is_between_dips(curve, from)
     invariant if has_floors(curve) { is_lowest_before(curve, from, lowest_floor, deepest) }
     decreases curve.size - from
 
@@ -155,7 +153,6 @@ fn first_deep_dip(curve: [F64]) -> Dip? {
   prove if has_floors(curve) { is_deep_enough(floor_near(curve, deepest), lowest_floor) }
   from = 0
   while next_dip(curve, from) is some(dip) {
-    invariant is_between_dips(curve, from)
     invariant if has_floors(curve) { from <= deepest }
     invariant if has_floors(curve) {
       every lag in 0..from { not rivals_the_deepest(curve, lag) }
@@ -164,7 +161,6 @@ fn first_deep_dip(curve: [F64]) -> Dip? {
     decreases curve.size - from
 
     proof if has_floors(curve) { deepest_decides(curve, lowest_floor, deepest, dip.lag) }
-    prove if has_floors(curve) and deepest < dip.end { deepest == dip.lag }
     if is_deep_enough(dip.floor, lowest_floor) { return dip }
     from = dip.end
   }
@@ -213,10 +209,6 @@ fn next_dip(curve: [F64], from: Size) -> Dip? {
 
     if curve[end] < curve[lag] { lag = end }
     end += 1
-  }
-
-  prove every i in start..end { is_bottom(curve, i) == (i == lag and lag + 1 < curve.size) } by {
-    one_bottom(curve, start, lag, end, i)
   }
 
   if lag + 1 >= curve.size { return none }

@@ -81,13 +81,10 @@ pub fn doubt_waits(
   claim if succeeds { result }
 
   first = tracker.analyse(breathy.samples, breathy.target)
-  prove tracker.heard().size == 0 or samples_after(tracker.heard(), tracker.heard().size - 1) == 0
   if first is :sung(_) { return false }
   var elapsed = 0
   spec var at = max(tracker.heard().size - 1, 0)
   for block in later {
-    invariant tracker.is_set_to(settings)
-
     // The block in doubt is at `at`, unless the wait has started again since.
     invariant tracker.heard().size == 0
       or (0 <= at < tracker.heard().size
@@ -99,7 +96,6 @@ pub fn doubt_waits(
     report = tracker.analyse(block.samples, block.target)
     spec at = if tracker.heard().size <= 1 { 0 } else { at }
     prove tracker.heard().size == 0 or samples_after(tracker.heard(), at) <= elapsed
-    prove tracker.heard().size == 0 or at == 0 or tracker.heard()[at].is_in_doubt
     if report is :sung(_) { return false }
   }
 

@@ -19,23 +19,6 @@ spec fn is_lowest_before(curve: [F64], end: Int, floor: F64, deepest: Int) -> Bo
     }
 }
 
-// Of the dip from `start` to `end`, only the first of its lowest lags is a bottom.
-proof fn one_bottom(curve: [F64], start: Int, lowest: Int, end: Int, lag: Int) {
-  require 1 <= start <= lowest < end <= curve.size, start <= lag < end
-  require start == 1 or not curve[start - 1] < 0.5
-  require end == curve.size or not curve[end] < 0.5
-  require every i in start..end {
-    curve[lowest] <= curve[i] < 0.5 and (i >= lowest or curve[lowest] < curve[i])
-  }
-
-  claim is_bottom(curve, lag) == (lag == lowest and lag + 1 < curve.size)
-
-  prove is_one_dip(curve, min(lag, lowest), max(lag, lowest))
-  prove every other in 1..curve.size {
-    if is_one_dip(curve, min(lag, other), max(lag, other)) { start <= other < end }
-  }
-}
-
 // A dip that's deep enough beside the deepest is deep enough beside them all.
 proof fn deepest_decides(curve: [F64], lowest_floor: F64, deepest: Int, lag: Int) {
   require curve.size <= 1 << 48, is_bottom(curve, lag)

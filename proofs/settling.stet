@@ -49,8 +49,6 @@ pub proof fn keeps_up(earlier: Run?, estimates: [Estimate], next: Estimate, samp
 
   wait_starts(next, sample_rate)
   prove run.spans(joined(estimates, next))
-  prove is_wait_for(run.samples_to_wait, joined(estimates, next), sample_rate)
-  no_wait_is_settled(run.samples_to_wait, joined(estimates, next), sample_rate)
 }
 
 // Comparing an estimate with the lowest and the highest is as good as comparing it with them all.
@@ -65,12 +63,6 @@ proof fn extremes_decide(run: Run, estimates: [Estimate], next: Estimate) {
   spec lowest = min(run.lowest_hz, next.hz)
   tone_above_rises(lowest, next.hz)
   tone_above_rises(run.lowest_hz, run.lowest_hz)
-  prove every other in estimates { 1.125 * lowest <= 1.125 * other.hz } by {
-    tone_above_rises(lowest, other.hz)
-  }
-
-  prove (estimates + [next])[estimates.size].hz == next.hz
-  prove every i in 0..estimates.size { identical((estimates + [next])[i], estimates[i]) }
 }
 
 pub proof fn tone_above_rises(low: F64, high: F64) {
@@ -81,8 +73,6 @@ pub proof fn tone_above_rises(low: F64, high: F64) {
 
 proof fn wait_starts(first: Estimate, sample_rate: Size) {
   claim is_wait_for((sample_rate + 9) / 10, [first], sample_rate)
-
-  prove owed([first], 0, sample_rate) == (sample_rate + 9) / 10
 }
 
 proof fn wait_runs_down(wait: Size, estimates: [Estimate], next: Estimate, sample_rate: Size) {
@@ -92,13 +82,6 @@ proof fn wait_runs_down(wait: Size, estimates: [Estimate], next: Estimate, sampl
   spec for_doubt = if next.is_in_doubt { (sample_rate + 19) / 20 } else { 0 }
 
   claim is_wait_for(max(wait - next.size, for_doubt), longer, sample_rate)
-
-  time_passes(estimates, next)
-  prove every i in 0..estimates.size {
-    max(owed(longer, i, sample_rate), 0) == max(owed(estimates, i, sample_rate) - next.size, 0)
-  }
-
-  prove owed(longer, estimates.size, sample_rate) == for_doubt
 }
 
 pub proof fn time_passes(estimates: [Estimate], next: Estimate) {
@@ -106,20 +89,5 @@ pub proof fn time_passes(estimates: [Estimate], next: Estimate) {
 
   claim every i in 0..estimates.size {
     samples_after(longer, i) == samples_after(estimates, i) + next.size
-  } by {
-    prove identical(longer[i + 1..], estimates[i + 1..] + [next])
-  }
-}
-
-proof fn no_wait_is_settled(wait: Size, estimates: [Estimate], sample_rate: Size) {
-  require estimates.size > 0, is_wait_for(wait, estimates, sample_rate)
-
-  claim (wait == 0) == have_settled(estimates, sample_rate)
-
-  prove owed(estimates, 0, sample_rate) <= wait
-  prove every i, estimate in estimates {
-    if wait == 0 and estimate.is_in_doubt { 20 * samples_after(estimates, i) >= sample_rate }
-  } by {
-    prove owed(estimates, i, sample_rate) <= wait
   }
 }
