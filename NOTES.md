@@ -2,6 +2,7 @@
 
 ## Open questions
 - **Should plain voices wait, so that a weak fundamental is never heard an octave up?** A voice whose second harmonic dominates, under heavy breath of a vowel's color, can look just like an ordinary breathy voice an octave higher. Every threshold that we tried against it also delayed ordinary breathy voices, which have to be reported promptly. So it's still reported, as README.md says under "Limits".
+- **Should a rough voice with no breath always get a pitch?** Rule 6 suggests so. But about an octave above its vowel's first resonance, such a voice has blocks that fit the octave below best, so it's held back as in doubt, sometimes for the whole note. We kept that, since the alternative is a wrong octave.
 
 ## Rules that must always hold
 1. The difference function that the running update builds is exactly the one summed sample by sample.

@@ -46,28 +46,57 @@ NOTES.md has the exact rules, and the open questions.
 ## When the octave is in doubt
 Breath with a vowel's color can pass for a harmonic of the octave below. So **if a half or a third of the period nearly fits too, what it leaves unexplained has to be a steady tone:** seven eighths of that has to repeat, not counting hiss. Otherwise the report is `Settling`, until the octave has been plain for a twentieth of a second. The rule only withholds pitches, and never changes one.
 
-These voices wait longer for it, or get no pitch. The figures are from synthetic entries.
+These voices wait longer for it, or get no pitch.
 - **A voice whose breath is strongest between two harmonics** gets no pitch for as long as that makes a lower octave fit better.
-- **A weak fundamental under a dominant second or third harmonic** waits for colored breath to clear. With a fundamental 12 dB below the second, that's typically 0.1 s longer. Such a voice is reported once the breath is about 25 dB below it, and seldom while it's within 15 dB. Plain hiss only causes short waits and gaps.
-- **Breath that's strongest on the second harmonic,** and at first louder than the tone, delays about 1 entry in 30, typically by 40 ms.
+- **A weak fundamental under a dominant second or third harmonic** waits for colored breath to clear. It's reported once the breath is about 25 dB below it, and seldom while that's within 10 dB. Plain hiss only causes short waits and gaps.
+- **Breath that's strongest on the second harmonic,** and at first louder than the tone, delays a few entries.
 - **A wide vibrato on a voice that's mostly upper harmonics** can leave gaps, or at worst no pitch, and more so in long blocks.
+- **A rough voice that's about an octave above its vowel's first resonance,** such as a spoken "ee" on a high note, can get no pitch even with no breath. Its uneven pulses ring that resonance just as breath would.
 
 ## Limits
-- **The rule misses breath that is itself as steady as a tone, or so heavy that the sung period hardly shows.** With a resonance 76 Hz wide, 1 of 4,000 entries still had a pitch an octave down, where 1 in 12 would be wrong without the rule. The worst that we found is a note above 800 Hz with the resonance a fifth above it, at 1 in 65. A narrower resonance gets through more often.
-- **The rule doesn't look for a longer period.** Heavy colored breath can hide a weak fundamental altogether, and the voice is then reported an octave up. With a fundamental 12 dB below the second, that happened in 3% to 12% of entries, by how breathy they stayed.
+- **The rule misses breath that is itself as steady as a tone, or so heavy that the sung period hardly shows.** The worst that we found is a note above 800 Hz with the resonance a fifth above it. A narrower resonance gets through more often.
+- **The rule doesn't look for a longer period.** Heavy colored breath can hide a weak fundamental altogether, and the voice is then reported an octave up.
 - **Breath alone,** with a narrow resonance high in the singer's range, can be reported as a note there.
 - **A note far below the declared range can be heard an octave up,** if its second harmonic dominates, since periods that long aren't searched. Otherwise a singer outside the range is unvoiced, so leave room for singing flat on the lowest note.
 
+### How often
+hosts/rust/tests/survey.rs counts these on synthetic notes with fixed seeds, in blocks of up to 4,096 samples. It runs with the other tests, and fails if a 0 here rises at all, or another count by more than one. An entry swells out of breath that has a resonance 76 Hz wide. A pitch is wrong if it's over 350 cents from the note, and a note counts if any of its blocks has one.
+
+| Notes | How many | With a wrong pitch | With no pitch at all |
+|-|-:|-:|-:|
+| Entries whose breath is of any color, and clears | 2,000 | 0 | 0 |
+| The same, staying more or less breathy | 2,000 | 0 | 174 |
+| Entries whose breath is on the second harmonic, and clears | 1,000 | 0 | 0 |
+| Entries above 800 Hz, whose breath is a fifth higher and stays | 1,000 | 15, too low | 655 |
+| Entries whose fundamental is 12 dB below the second harmonic, and whose breath clears | 1,000 | 18, too high | 0 |
+| The same, with the breath staying 10 dB below the tone | 1,000 | 54, too high | 931 |
+| Breath alone | 1,000 | 35 have a pitch | the rest |
+| Vowels whose periods vary by 0.5% in length and 3% in strength | 1,000 | 0 | 0 |
+| Rough ones, at 2% and 8% | 1,000 | 0 | 29 |
+
 ## What's proved
-- The running update gives exactly the difference function that's summed sample by sample.
-- A reported period lies within the singer's range. The library checks that on every call, and reports anything else as unvoiced.
-- A block is reported as silent if its level is below the gate, and only then.
-- Analysing a block never allocates, frees or panics, and always ends.
+**Settings and blocks**
+- Settings whose numbers are within their limits are refused if the range is empty or the sample rate is under 24 times its top, and only then.
+- `min_block_size()` is two of the range's longest periods, each rounded up, plus six samples and at most an eighth of a period. So at up to 48 kHz, 2,048 samples are enough for any voice down to 50 Hz.
 - A block is refused only if it's under `min_block_size()` or over 2^30 samples, or its target isn't a MIDI note. Such a block is always refused, and changes nothing.
-- No pitch is reported for a tracker's first block, the first after a silent or unvoiced one, or the first with a new target. Pitches that are reported for two blocks in a row, with one target, are within a whole tone.
-- No pitch is reported for a block whose octave the library finds to be in doubt. That's checked on every call, and finding the doubt is only tested.
+- Analysing a block never allocates, frees or panics, and always ends.
+- A block is reported as silent if its level is below the gate, and only then.
+
+**The period**
+- The running update gives exactly the difference function that's summed sample by sample.
+- The period comes from the block and the settings alone. The target plays no part in it, or in whether a block is silent or unvoiced, and nor do earlier blocks.
+- The search finds a dip if any gets down to a quarter, and picks the shortest that's deep enough. That takes each dip's floor as given, and assumes that it's a number. Working out a floor between samples is only tested.
+- Refining leaves the period, to the nearest sample, within 7.5% or three samples of that dip. It gives one unless the dip is that close to an end of the lags. Its accuracy is only tested.
+- A reported period lies within the singer's range. The library checks that on every call. A block above the gate is unvoiced if the search gives no period in that range, and only then.
+
+**The report**
+- `hz` is the sample rate over the period, and `cents` is 1200 × log2(`hz` / `a4_hz`) - 100 × (target - 69). The logarithm itself is only tested, so the sign and size of the cents are too.
+- A block's octave is found to be in doubt exactly when the rule in NOTES.md says so, which the claims state apart from the code. Such a block never gets a pitch. That the rule catches breath is only tested.
+- Blocks in a row form a run while they have a period and one target, and are all within a whole tone. A block gets a pitch if a tenth of a second has followed its run's first block, and a twentieth has followed each one in doubt, and only then. Both times count the block itself.
+- So an onset always waits, and pitches for two blocks in a row, with one target, are within a whole tone.
+- A tracker can't get stuck. Whatever it has heard, if a block above the gate has a period in range and no doubt, repeating it for a tenth of a second gets a pitch.
 
 ## What's only tested
-That a sung note gets a pitch at all, in the right octave and with the right cents, and how long it takes to settle. The tests use synthetic voices, with white and colored breath. The thresholds were chosen on those, and nobody has tried them on recordings. At 48 kHz, clean ones come within 2 cents from 69 to 1,350 Hz. Breath scatters a single block's estimate by tens of cents, and heavy colored breath by as much as a whole tone, so average over a note.
+That a sung note has the dips that the search looks for, and so that it gets a pitch, in the right octave and with the right cents. The tests use synthetic voices: sums of harmonics with white and colored breath, and pulses through five vowels with jitter and shimmer. The thresholds were chosen on the first kind, and nobody has tried them on recordings. At 48 kHz, clean ones come within 2 cents from 69 to 1,350 Hz. Breath or jitter scatters a single block's estimate by tens of cents, and heavy colored breath by as much as a whole tone, so average over a note.
 
-Settings are checked at run time. The Rust caller is only tested, by test/hosts.sh, which also checks that the calls from Rust leave Rust's heap alone. Its longest block needs 2 GB of memory.
+The limits on each number in the settings are checked at run time. The Rust caller is only tested, by test/hosts.sh, which also checks that the calls from Rust leave Rust's heap alone. Its longest block needs 2 GB of memory.
