@@ -184,6 +184,14 @@ test "a wide vibrato is reported without gaps, and averages to its center" {
   expect (cents.sum() / 34.0 + 15.0).abs() < 2.0
 }
 
+test "so is an operatic one, which spans more than a whole tone" {
+  voice = Voice { hz: detuned(220.0, -15.0), vibrato_cents: each(105.0, 120.0, 150.0) }
+  reports = track(voice.sing(62 * 642), size: 642)  // Four cycles of it follow the settling.
+  cents = reports.filter_map(report => if report is :sung(pitch) { pitch.cents } else { none })
+  expect (cents.sum() / F64(cents.size) + 15.0).abs() < 2.0
+  expect cents.size == 54
+}
+
 test "a note that swells out of breath is only reported near its pitch" (
   seed: u16,
   timbre: Timbre,
