@@ -136,6 +136,70 @@ pub fn held_note_is_reported(
   report is :sung(_)
 }
 
+// A vibrato of up to three semitones, from trough to crest, is reported without a gap once it has
+// lasted a tenth of a second. Gaps would recur at one point in its cycle, and skew its average.
+pub fn vibrato_leaves_no_gaps(
+  settings: Settings,
+  edit tracker: Tracker,
+  trough_hz: F64,
+  onset: Block,
+  later: [Block],
+) -> Bool {
+  proved require tracker.is_set_to(settings) and tracker.heard().size == 0
+  proved require trough_hz > 0.0 and is_sung_plainly(settings, onset, trough_hz)
+  proved require every block in later {
+    block.target == onset.target and is_sung_plainly(settings, block, trough_hz)
+  }
+
+  claim if succeeds { result }
+
+  _ = tracker.analyse(onset.samples, onset.target)
+  var elapsed = 0
+  for block in later {
+    invariant tracker.is_set_to(settings) and tracker.heard().size > 0
+    invariant samples_after(tracker.heard(), 0) == elapsed
+    invariant every other in tracker.heard() {
+      other.target == onset.target and is_plain_above(other, trough_hz)
+    }
+
+    spec next = settings.estimate_of(block.samples, block.target)
+    proof if next is some(estimate) {
+      settling.time_passes(tracker.heard(), estimate)
+      prove every other in tracker.heard() { agree(other, estimate) } by {
+        vibrato_agrees(other, estimate, trough_hz)
+      }
+    }
+
+    elapsed += block.samples.size
+    report = tracker.analyse(block.samples, block.target)
+    if 10 * elapsed >= settings.sample_rate and report is not :sung(_) { return false }
+  }
+
+  true
+}
+
+spec fn is_sung_plainly(settings: Settings, block: Block, trough_hz: F64) -> Bool {
+  require Int.min_value() <= block.target <= Int.max_value()
+
+  not level.is_quiet(block.samples, settings.gate)
+    and settings.estimate_of(block.samples, block.target) is some(estimate)
+    and is_plain_above(estimate, trough_hz)
+}
+
+// Three semitones are a ratio of 1.189.
+spec fn is_plain_above(estimate: Estimate, trough_hz: F64) -> Bool {
+  not estimate.is_in_doubt and trough_hz <= estimate.hz <= 1.19 * trough_hz
+}
+
+proof fn vibrato_agrees(a: Estimate, b: Estimate, trough_hz: F64) {
+  require trough_hz > 0.0, is_plain_above(a, trough_hz), is_plain_above(b, trough_hz)
+
+  claim if a.target == b.target { agree(a, b) }
+
+  settling.tone_above_rises(trough_hz, a.hz)
+  settling.tone_above_rises(trough_hz, b.hz)
+}
+
 // From one block to the next, a reported pitch never moves by more than a whole tone.
 pub fn pitch_never_jumps(edit tracker: Tracker, first: [i16], second: [i16], target: Int) -> Bool {
   claim if succeeds { result }

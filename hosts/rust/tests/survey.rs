@@ -2,6 +2,7 @@
 //! Each test fails if its rate gets worse. Run with `--nocapture` to see the counts.
 mod voices;
 
+use std::f64::consts::TAU;
 use stet_choirpitch::{Report, Settings, Tracker};
 use voices::{Entry, Rng, Throat, RATE, VOWELS};
 
@@ -222,4 +223,56 @@ fn a_rough_throat() {
     assert_eq!((tally.too_low, tally.too_high), (0, 0));
     assert_at_most(tally.unheard, 29);
     assert_at_most(tally.held_back, 223);
+}
+
+/// Returns how many of 200 held notes have no pitch, and how many average over 10 cents from their
+/// center. Each lasts two seconds, with a vibrato of up to 150 cents each way at a singer's rate.
+fn vibratos(harmonics: &[f64], block_size: usize) -> (u32, u32) {
+    let (mut unheard, mut skewed, mut rng) = (0, 0, Rng::new(1));
+    for _ in 0..200 {
+        let (low, high) = rng.choose(&[BASS, TENOR, ALTO, SOPRANO]);
+        let hz = rng.between(1.1 * low as f64, 0.9 * high as f64);
+        let (depth, rate) = (rng.between(0.0, 150.0), rng.between(4.5, 7.0));
+        let (start, mut phase) = (rng.between(0.0, TAU), 0.0);
+        let samples: Vec<i16> = (0..2 * RATE as usize)
+            .map(|i| {
+                let off = depth * (start + TAU * rate * i as f64 / RATE).sin();
+                phase += TAU * hz * (off / 1200.0).exp2() / RATE;
+                let partials = harmonics.iter().zip(1..);
+                let tone: f64 = partials
+                    .map(|(a, k)| a * (f64::from(k) * phase).sin())
+                    .sum();
+                (3000.0 * tone).round() as i16
+            })
+            .collect();
+
+        let mut tracker = Tracker::new(&Settings::with_defaults(RATE as i64, low, high)).unwrap();
+        let cents: Vec<f64> = samples
+            .chunks_exact(block_size.max(tracker.min_block_size().unwrap()))
+            .filter_map(|block| match tracker.analyse(block, 60).unwrap() {
+                Report::Sung(pitch) => Some(1200.0 * (pitch.hz / hz).log2()),
+                _ => None,
+            })
+            .collect();
+        unheard += u32::from(cents.is_empty());
+        skewed += u32::from(cents.iter().sum::<f64>().abs() > 10.0 * cents.len() as f64);
+    }
+    println!(
+        "vibratos on {harmonics:?} in blocks of {block_size}: {unheard} unheard, {skewed} skewed"
+    );
+    (unheard, skewed)
+}
+
+/// The harmonics of two timbres in voices.tests.
+const OO: [f64; 5] = [1.0, 0.5, 0.15, 0.05, 0.02];
+const AH: [f64; 8] = [0.5, 0.4, 0.4, 0.5, 0.8, 1.0, 0.6, 0.3];
+
+#[test]
+fn a_vibrato_averages_to_its_center() {
+    let tallies = [
+        vibratos(&OO, 1024),
+        vibratos(&OO, 2048),
+        vibratos(&AH, 1024),
+    ];
+    assert_eq!(tallies, [(0, 0); 3]);
 }
