@@ -10,7 +10,7 @@
 3. A block that's below the gate is reported as silent, never as a pitch.
 4. Analysing a block never allocates, frees or panics, so it can't interrupt the audio.
 5. A breathy or quiet onset isn't reported an octave out: no pitch is reported until the estimate has settled, or while its octave is in doubt. README.md gives the limits of that.
-6. A flat singer is shown as flat, by the right number of cents, once any breath has cleared.
+6. A flat singer is shown as flat, by the right number of cents, once any breath has cleared. A vibrato averages to its center, within the limits that README.md gives.
 7. A block with a bad size or target note is refused, and changes nothing.
 
 ## Other rules
@@ -19,7 +19,7 @@
 - A block's level is its root mean square about its own mean, so a DC offset doesn't count. With a gate of 0, nothing is silent.
 - A block is unvoiced if more than about a quarter of its power doesn't repeat.
 - A dip is deep enough if its floor is at most 1.1 times the deepest one's, plus 0.04, on a curve where noise is 1.
-- An estimate has settled once it has stayed within a whole tone for a tenth of a second after its first block. Until then the report is `settling`. Silence, an unvoiced block, a wider move or a new target starts the wait again.
+- An estimate has settled once it has stayed within a minor third (316 cents) for a tenth of a second after its first block. Until then the report is `settling`. Silence, an unvoiced block, a wider move or a new target starts the wait again.
 - A block's octave is in doubt if the curve is under 0.85 at a half or a third of its period, and more than an eighth of what that shorter period leaves unexplained fails to repeat, not counting hiss. The shorter period needn't be in the singer's range, so a breathy note above the range can be `settling` and not unvoiced.
 - A block in doubt is reported as `settling`, and so are later ones until a twentieth of a second has followed it. It still counts toward the tenth of a second.
 - The target doesn't steer the estimate, and may be outside the singer's range. Someone who sings an octave down, within their range, is reported at -1200 cents.

@@ -68,7 +68,7 @@ hosts/rust/tests/survey.rs counts these on synthetic notes with fixed seeds, in 
 | The same, staying more or less breathy | 2,000 | 0 | 174 |
 | Entries whose breath is on the second harmonic, and clears | 1,000 | 0 | 0 |
 | Entries above 800 Hz, whose breath is a fifth higher and stays | 1,000 | 15, too low | 655 |
-| Entries whose fundamental is 12 dB below the second harmonic, and whose breath clears | 1,000 | 18, too high | 0 |
+| Entries whose fundamental is 12 dB below the second harmonic, and whose breath clears | 1,000 | 19, too high | 0 |
 | The same, with the breath staying 10 dB below the tone | 1,000 | 54, too high | 931 |
 | Breath alone | 1,000 | 35 have a pitch | the rest |
 | Vowels whose periods vary by 0.5% in length and 3% in strength | 1,000 | 0 | 0 |
@@ -92,8 +92,9 @@ hosts/rust/tests/survey.rs counts these on synthetic notes with fixed seeds, in 
 **The report**
 - `hz` is the sample rate over the period, and `cents` is 1200 × log2(`hz` / `a4_hz`) - 100 × (target - 69). The logarithm itself is only tested, so the sign and size of the cents are too.
 - A block's octave is found to be in doubt exactly when the rule in NOTES.md says so, which the claims state apart from the code. Such a block never gets a pitch. That the rule catches breath is only tested.
-- Blocks in a row form a run while they have a period and one target, and are all within a whole tone. A block gets a pitch if a tenth of a second has followed its run's first block, and a twentieth has followed each one in doubt, and only then. Both times count the block itself.
-- So an onset always waits, and pitches for two blocks in a row, with one target, are within a whole tone.
+- Blocks in a row form a run while they have a period and one target, and are all within a minor third. A block gets a pitch if a tenth of a second has followed its run's first block, and a twentieth has followed each one in doubt, and only then. Both times count the block itself.
+- So an onset always waits, and pitches for two blocks in a row, with one target, are within a minor third.
+- A vibrato of up to 150 cents each way leaves no gaps after its first tenth of a second, if it starts from a rest and each block is above the gate and has a period and no doubt. That its reports average to its center is only tested.
 - A tracker can't get stuck. Whatever it has heard, if a block above the gate has a period in range and no doubt, repeating it for a tenth of a second gets a pitch.
 
 ## What's only tested

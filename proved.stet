@@ -117,7 +117,7 @@ pub fn held_note_is_reported(
   claim terminates
   claim if succeeds { result }
 
-  proof settling.tone_above_rises(estimate.hz, estimate.hz)
+  proof settling.third_above_rises(estimate.hz, estimate.hz)
   var report = tracker.analyse(note.samples, note.target)
   var elapsed = 0
   spec first = tracker.heard().size - 1
@@ -196,17 +196,19 @@ proof fn vibrato_agrees(a: Estimate, b: Estimate, trough_hz: F64) {
 
   claim if a.target == b.target { agree(a, b) }
 
-  settling.tone_above_rises(trough_hz, a.hz)
-  settling.tone_above_rises(trough_hz, b.hz)
+  prove 1.19 * trough_hz <= 1.2 * trough_hz
+
+  settling.third_above_rises(trough_hz, a.hz)
+  settling.third_above_rises(trough_hz, b.hz)
 }
 
-// From one block to the next, a reported pitch never moves by more than a whole tone.
+// From one block to the next, a reported pitch never moves by more than a minor third.
 pub fn pitch_never_jumps(edit tracker: Tracker, first: [i16], second: [i16], target: Int) -> Bool {
   claim if succeeds { result }
 
   :sung(before) = tracker.analyse(first, target) else return true
   :sung(after) = tracker.analyse(second, target) else return true
-  after.hz <= 1.125 * before.hz and before.hz <= 1.125 * after.hz
+  after.hz <= 1.2 * before.hz and before.hz <= 1.2 * after.hz
 }
 
 // Two trackers with the same settings hear the same in a block, whatever their targets are and

@@ -2,8 +2,9 @@
 
 part proofs/settling
 
-// Estimates agree if they all lie within a whole tone, which leaves room for a singer's vibrato.
-const whole_tone = 1.125
+// Estimates agree if they all lie within a minor third. That has to hold a whole vibrato, or the
+// wait would start again at one point in each cycle, and only part of the cycle would be reported.
+const minor_third = 1.2
 
 // What a block that has a period adds to a run. `size` is the block's, in samples.
 pub data Estimate { target: Int, hz: F64, size: Size, is_in_doubt: Bool }
@@ -17,7 +18,7 @@ pub spec fn joined(earlier: [Estimate], next: Estimate) -> [Estimate] {
 }
 
 pub spec fn agree(a: Estimate, b: Estimate) -> Bool {
-  a.target == b.target and a.hz <= 1.125 * b.hz and b.hz <= 1.125 * a.hz
+  a.target == b.target and a.hz <= 1.2 * b.hz and b.hz <= 1.2 * a.hz
 }
 
 // A tenth of a second has followed the first block, and a twentieth has followed each one in doubt.
@@ -68,7 +69,7 @@ fn Run.extended(self, target: Int, hz: F64, block_size: Size) -> Run? {
 
   lowest_hz = min(@lowest_hz, hz)
   highest_hz = max(@highest_hz, hz)
-  if target != @target or highest_hz > whole_tone * lowest_hz { return none }
+  if target != @target or highest_hz > minor_third * lowest_hz { return none }
   Run { target, lowest_hz, highest_hz, samples_to_wait: max(@samples_to_wait - block_size, 0) }
 }
 

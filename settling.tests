@@ -7,9 +7,9 @@ test "a run settles once the blocks after its first have filled the wait" {
 
 test "a slide ends a run, however small its steps are" {
   run = Run.start(57, 200.0, 100).extended(57, 215.0, 10) else panic("215 is near 200")
-  expect run.extended(57, 225.0, 10) is not none
-  expect run.extended(57, 226.0, 10) is none
-  expect run.extended(57, 191.0, 10) is none
+  expect run.extended(57, 240.0, 10) is not none
+  expect run.extended(57, 241.0, 10) is none
+  expect run.extended(57, 179.0, 10) is none
 }
 
 test "a doubt holds a run back for a twentieth of a second, and never shortens its wait" {

@@ -16,7 +16,7 @@ spec fn Run.spans(self, estimates: [Estimate]) -> Bool {
   })
     and (any each in estimates { each.hz == @lowest_hz })
     and (any each in estimates { each.hz == @highest_hz })
-    and @highest_hz <= 1.125 * @lowest_hz
+    and @highest_hz <= 1.2 * @lowest_hz
 }
 
 // The wait is the most that any of the blocks is owed.
@@ -61,14 +61,14 @@ proof fn extremes_decide(run: Run, estimates: [Estimate], next: Estimate) {
   claim if longer is some(extended) { extended.spans(estimates + [next]) }
 
   spec lowest = min(run.lowest_hz, next.hz)
-  tone_above_rises(lowest, next.hz)
-  tone_above_rises(run.lowest_hz, run.lowest_hz)
+  third_above_rises(lowest, next.hz)
+  third_above_rises(run.lowest_hz, run.lowest_hz)
 }
 
-pub proof fn tone_above_rises(low: F64, high: F64) {
+pub proof fn third_above_rises(low: F64, high: F64) {
   require 0.0 < low <= high
 
-  claim low <= 1.125 * low <= 1.125 * high
+  claim low <= 1.2 * low <= 1.2 * high
 }
 
 proof fn wait_starts(first: Estimate, sample_rate: Size) {

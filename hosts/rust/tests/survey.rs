@@ -124,7 +124,7 @@ fn breath_that_clears() {
     let tally = entries("clears", 2000, |_, _| {});
     assert_eq!((tally.too_low, tally.too_high), (0, 0));
     assert_eq!(tally.lost_at_end, 0);
-    assert_at_most(tally.held_back, 529);
+    assert_at_most(tally.held_back, 512);
 }
 
 #[test]
@@ -156,7 +156,7 @@ fn breath_on_the_second_harmonic() {
     });
     assert_eq!((tally.too_low, tally.too_high), (0, 0));
     assert_eq!(tally.lost_at_end, 0);
-    assert_at_most(tally.held_back, 87);
+    assert_at_most(tally.held_back, 75);
 }
 
 /// The fundamental is 12 dB below the second harmonic.
@@ -171,7 +171,7 @@ fn weak_fundamental(final_breath: f64) -> Tally {
 fn a_weak_fundamental_whose_breath_clears() {
     let tally = weak_fundamental(150.0);
     assert_eq!((tally.too_low, tally.unheard), (0, 0));
-    assert_at_most(tally.too_high, 18);
+    assert_at_most(tally.too_high, 19);
     assert_at_most(tally.lost_at_end, 2);
     assert_at_most(tally.held_back, 828);
 }
