@@ -1,4 +1,5 @@
-//! The library's proof doesn't reach the Rust code that calls into it, so this watches Rust's heap.
+//! The library's proof doesn't reach the code that Stet puts around it for Rust, so this watches the
+//! heap: Rust's, and on glibc the C library's too, which that code can use without Rust seeing it.
 use rehearsal::{sing, Singer, SAMPLE_RATE};
 use std::alloc::{GlobalAlloc, Layout, System};
 use std::{cell::Cell, thread};
@@ -22,6 +23,31 @@ unsafe impl GlobalAlloc for Counting {
 
 #[global_allocator]
 static ALLOCATOR: Counting = Counting;
+
+/// These stand in for the C library's own functions throughout the process, even inside that library.
+#[cfg(all(target_os = "linux", target_env = "gnu"))]
+mod c_heap {
+    use super::HEAP_CALLS;
+    use std::ffi::c_void;
+
+    macro_rules! count {
+        ($name:ident($($arg:ident: $type:ty),*) -> $result:ty = $real:ident) => {
+            #[no_mangle]
+            unsafe extern "C" fn $name($($arg: $type),*) -> $result {
+                extern "C" {
+                    fn $real($($arg: $type),*) -> $result;
+                }
+                HEAP_CALLS.set(HEAP_CALLS.get() + 1);
+                $real($($arg),*)
+            }
+        };
+    }
+
+    count!(malloc(size: usize) -> *mut c_void = __libc_malloc);
+    count!(calloc(items: usize, size: usize) -> *mut c_void = __libc_calloc);
+    count!(realloc(block: *mut c_void, size: usize) -> *mut c_void = __libc_realloc);
+    count!(free(block: *mut c_void) -> () = __libc_free);
+}
 
 #[test]
 fn a_new_audio_thread_never_touches_the_heap_even_for_a_bad_target() {
