@@ -38,7 +38,7 @@ fn main() -> Result<(), Box<dyn std::error::Error>> {
 ```
 - **Blocks** follow one another without overlapping, and have at least `min_block_size()` samples. At 48 kHz that's 642 for a range down to 160 Hz, and 1,576 for one down to 65 Hz. `Singer` in hosts/rust/src/lib.rs gathers shorter callbacks into blocks, and averages a note's reports to even out vibrato.
 - **Settings** also has `gate`, a root mean square in sample units (100, about -50 dBFS), and `a4_hz` (440).
-- **On the audio thread,** only call `analyse` and `min_block_size`. Making or dropping a tracker uses the heap, and so do printing and boxing an error.
+- **On the audio thread,** only call `analyse` and `min_block_size`. Making or dropping a tracker uses the heap, and so do printing and boxing an error. Link a crate from `stet release`, since one from `stet build` uses the heap on each thread's first call.
 - **Speed.** On one x86-64 server core, a block of 2,048 samples, which lasts 43 ms, took about 75 µs for a bass and 35 µs for a soprano. hosts/rust/examples/timing.rs measures that.
 
 NOTES.md has the exact rules, and the open questions.
@@ -100,4 +100,4 @@ hosts/rust/tests/survey.rs counts these on synthetic notes with fixed seeds, in 
 ## What's only tested
 That a sung note has the dips that the search looks for, and so that it gets a pitch, in the right octave and with the right cents. The tests use synthetic voices: sums of harmonics with white and colored breath, and pulses through five vowels with jitter and shimmer. The thresholds were chosen on the first kind, and nobody has tried them on recordings. At 48 kHz, clean ones come within 2 cents from 69 to 1,350 Hz. Breath or jitter scatters a single block's estimate by tens of cents, and heavy colored breath by as much as a whole tone, so average over a note.
 
-The limits on each number in the settings are checked at run time. The Rust caller is only tested, by test/hosts.sh, which also checks that the calls from Rust leave Rust's heap alone. Its longest block needs 2 GB of memory.
+The limits on each number in the settings are checked at run time. The Rust caller is only tested, by test/hosts.sh, which also checks that a release's calls from Rust leave the heap alone. Its longest block needs 2 GB of memory.
