@@ -1,6 +1,9 @@
 # Notes
 
 ## Open questions
+- **How loud are the neighbors in a singer's microphone?** A steady note a fifth above or an octave below can't be told from a weak fundamental. The 0.04 in "deep enough" draws the line at 17 dB: a louder neighbor puts the singer an octave down, and a fainter fundamental puts them an octave up. Moving it trades one for the other, so it needs recordings from the choir's headsets.
+- **Should a note just below the range always be unvoiced?** The accepted limit was that one *far* below it can be heard an octave up, but that starts just over a semitone below. Searching an octave lower would about double the smallest block, so for now the app has to declare a lower range.
+- **Should long blocks be refused, or split?** In those, a vibrato on a bright voice is so often in doubt that its average can be a semitone off. We kept the rule on doubt as it is, and README.md advises short blocks.
 - **Should plain voices wait, so that a weak fundamental is never heard an octave up?** A voice whose second harmonic dominates, under heavy breath of a vowel's color, can look just like an ordinary breathy voice an octave higher. Every threshold that we tried against it also delayed ordinary breathy voices, which have to be reported promptly. So it's still reported, as README.md says under "Limits".
 - **Should a rough voice with no breath always get a pitch?** Rule 6 suggests so. But about an octave above its vowel's first resonance, such a voice has blocks that fit the octave below best, so it's held back as in doubt, sometimes for the whole note. We kept that, since the alternative is a wrong octave.
 
@@ -15,7 +18,7 @@
 
 ## Other rules
 - Each block is analysed by itself, and the running update is the one from each lag to the next.
-- A singer outside the declared range is unvoiced.
+- A singer outside the declared range is unvoiced, apart from the limits that README.md gives.
 - A block's level is its root mean square about its own mean, so a DC offset doesn't count. With a gate of 0, nothing is silent.
 - A block is unvoiced if more than about a quarter of its power doesn't repeat.
 - A dip is deep enough if its floor is at most 1.1 times the deepest one's, plus 0.04, on a curve where noise is 1.

@@ -36,7 +36,7 @@ fn main() -> Result<(), Box<dyn std::error::Error>> {
     Ok(())
 }
 ```
-- **Blocks** follow one another without overlapping, and have at least `min_block_size()` samples. At 48 kHz that's 642 for a range down to 160 Hz, and 1,576 for one down to 65 Hz. `Singer` in hosts/rust/src/lib.rs gathers shorter callbacks into blocks, and averages a note's reports to even out vibrato.
+- **Blocks** follow one another without overlapping, and have at least `min_block_size()` samples. At 48 kHz that's 642 for a range down to 160 Hz, and 1,576 for one down to 65 Hz. `Singer` in hosts/rust/src/lib.rs gathers shorter callbacks into blocks, and averages a note's reports to even out vibrato. That average includes any scoop or late change of note that's reported.
 - **Settings** also has `gate`, a root mean square in sample units (100, about -50 dBFS), and `a4_hz` (440).
 - **On the audio thread,** only call `analyse` and `min_block_size`. Making or dropping a tracker uses the heap, and so do printing and boxing an error. Link a crate from `stet release`, since one from `stet build` uses the heap on each thread's first call.
 - **Speed.** On one x86-64 server core, a block of 2,048 samples, which lasts 43 ms, took about 75 µs for a bass and 35 µs for a soprano. hosts/rust/examples/timing.rs measures that.
@@ -50,14 +50,18 @@ These voices wait longer for it, or get no pitch.
 - **A voice whose breath is strongest between two harmonics** gets no pitch for as long as that makes a lower octave fit better.
 - **A weak fundamental under a dominant second or third harmonic** waits for colored breath to clear. It's reported once the breath is about 25 dB below it, and seldom while that's within 10 dB. Plain hiss only causes short waits and gaps.
 - **Breath that's strongest on the second harmonic,** and at first louder than the tone, delays a few entries.
-- **A wide vibrato on a voice that's mostly upper harmonics** can leave gaps, or at worst no pitch, and more so in long blocks.
+- **A wide vibrato on a voice that's mostly upper harmonics** can leave gaps in long blocks, or get no pitch. The few pitches that are left can average a semitone off, so keep blocks to about 1,024 samples at 48 kHz, or `min_block_size()` if that's more. We saw it from 120 cents each way in blocks of 2,048, and from 65 in blocks of 4,096.
 - **A rough voice that's about an octave above its vowel's first resonance,** such as a spoken "ee" on a high note, can get no pitch even with no breath. Its uneven pulses ring that resonance just as breath would.
 
 ## Limits
 - **The rule misses breath that is itself as steady as a tone, or so heavy that the sung period hardly shows.** The worst that we found is a note above 800 Hz with the resonance a fifth above it. A narrower resonance gets through more often.
 - **The rule doesn't look for a longer period.** Heavy colored breath can hide a weak fundamental altogether, and the voice is then reported an octave up.
 - **Breath alone,** with a narrow resonance high in the singer's range, can be reported as a note there.
-- **A note far below the declared range can be heard an octave up,** if its second harmonic dominates, since periods that long aren't searched. Otherwise a singer outside the range is unvoiced, so leave room for singing flat on the lowest note.
+- **Another steady note in the microphone can put a singer an octave or more down,** unless it's about 17 dB fainter. A neighbor who sings a fifth above or an octave below looks just like a weak fundamental, and so can mains hum.
+- **A voice whose other harmonics are 17 dB below its second or third** is heard at that one, even with no breath. It's unvoiced if that's above the range.
+- **A note over a semitone below the declared range can be heard inside it,** since periods that long aren't searched. It's an octave up if its second harmonic dominates, as in an alto's low "oo", and rarely a bright vowel is heard at another pitch. So declare a range that reaches below any note that the singer might hit.
+- **A very bright note above the range** is rarely heard an octave or a twelfth down, at a sample rate near the lowest that's allowed. Otherwise a singer outside the range is unvoiced.
+- **A trill, or a vibrato of over 150 cents each way,** keeps starting the wait again. It can get no pitch, or only its highest or lowest ones.
 
 ### How often
 hosts/rust/tests/survey.rs counts these on synthetic notes with fixed seeds, in blocks of up to 4,096 samples. It runs with the other tests, and fails if a 0 here rises at all, or another count by more than one. An entry swells out of breath that has a resonance 76 Hz wide. A pitch is wrong if it's over 350 cents from the note, and a note counts if any of its blocks has one.
@@ -73,6 +77,15 @@ hosts/rust/tests/survey.rs counts these on synthetic notes with fixed seeds, in 
 | Breath alone | 1,000 | 35 have a pitch | the rest |
 | Vowels whose periods vary by 0.5% in length and 3% in strength | 1,000 | 0 | 0 |
 | Rough ones, at 2% and 8% | 1,000 | 0 | 29 |
+
+It also averages two-second notes with a vibrato of up to 150 cents each way, 200 for each row.
+
+| Voice | Block size | Over 10 cents from its center | With no pitch at all |
+|-|-|-:|-:|
+| A strong fundamental | 1,024 or 2,048 | 0 | 0 |
+| Mostly upper harmonics | 1,024 | 0 | 0 |
+| The same | 2,048 | 12 | 12 |
+| The same | 4,096 | 33 | 36 |
 
 ## What's proved
 **Settings and blocks**

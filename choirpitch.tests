@@ -411,6 +411,34 @@ test "a voice that's far above its vowel's first resonance gets no pitch while i
   expect heard_from(Throat { ..throat, shimmer: 0.03 }, soprano)[4..].all(off => off is not none)
 }
 
+// Returns the last report on a voice, with another that's this many decibels below it.
+fn held_with(voice: Voice, other: Voice, decibels: F64) -> Report {
+  near = voice.sing(6 * block_size)
+  far = Voice { ..other, level: voice.level / F64(10).pow(decibels / 20.0) }.sing(near.size)
+  track(List.filled_by(near.size, i => near[i] + far[i]))[5]
+}
+
+// The next three are limits that README.md gives. The first two are one threshold, from each side.
+test "a neighbor's note in the microphone is ignored if it's faint, and else can lower the octave" {
+  neighbor = Voice { hz: each(220.0, 660.0) }
+  expect is_near(held_with(Voice { hz: 440.0 }, neighbor, 20.0), 1200.0, 10.0)
+  expect is_near(held_with(Voice { hz: 440.0 }, neighbor, 15.0), 0.0, 10.0)
+}
+
+test "a fundamental that's far below its second harmonic is ignored, even with no breath" {
+  second = Voice { hz: 440.0, timbre: :pure }
+  fundamental = Voice { hz: 220.0, timbre: :pure }
+  expect is_near(held_with(second, fundamental, 15.0), 0.0)
+  expect is_near(held_with(second, fundamental, 20.0), 1200.0, 10.0)
+}
+
+test "a strong second harmonic is heard an octave up from just over a semitone below the range" {
+  expect held(Voice { hz: detuned(160.0, -100.0), timbre: :strong_second }) == :unvoiced
+  hz = detuned(160.0, -150.0)
+  expect cents_from(hz, held(Voice { hz, timbre: :strong_second })) is some(off)
+    and (off - 1200.0).abs() < 50.0
+}
+
 test "any samples at all get a report that's in range" (pattern: [i16], first: i16, stretch: u8) {
   wave = [first] + pattern
   samples = List.filled_by(6 * block_size, i => wave[i / (1 + stretch % 64) % wave.size])

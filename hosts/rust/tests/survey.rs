@@ -276,3 +276,13 @@ fn a_vibrato_averages_to_its_center() {
     ];
     assert_eq!(tallies, [(0, 0); 3]);
 }
+
+/// Its blocks are often in doubt, and those that are left can all be from one side of the cycle.
+#[test]
+fn a_vibrato_on_upper_harmonics_in_long_blocks() {
+    for (block_size, measured_unheard, measured_skewed) in [(2048, 12, 12), (4096, 36, 33)] {
+        let (unheard, skewed) = vibratos(&AH, block_size);
+        assert_at_most(unheard, measured_unheard);
+        assert_at_most(skewed, measured_skewed);
+    }
+}
