@@ -199,7 +199,6 @@ proof fn vibrato_agrees(a: Estimate, b: Estimate, trough_hz: F64) {
   prove 1.19 * trough_hz <= 1.2 * trough_hz
 
   settling.third_above_rises(trough_hz, a.hz)
-  settling.third_above_rises(trough_hz, b.hz)
 }
 
 // From one block to the next, a reported pitch never moves by more than a minor third.
