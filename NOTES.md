@@ -1,11 +1,7 @@
 # Notes
 
 ## Open questions
-- **How loud are the neighbors in a singer's microphone?** A steady note a fifth above or an octave below can't be told from a weak fundamental. The 0.04 in "deep enough" draws the line at 17 dB: a louder neighbor puts the singer an octave down, and a fainter fundamental puts them an octave up. Moving it trades one for the other, so it needs recordings from the choir's headsets.
-- **Should a note just below the range always be unvoiced?** The accepted limit was that one *far* below it can be heard an octave up, but that starts just over a semitone below. Searching an octave lower would about double the smallest block, so for now the app has to declare a lower range.
-- **Should long blocks be refused, or split?** In those, a vibrato on a bright voice is so often in doubt that its average can be a semitone off. We kept the rule on doubt as it is, and README.md advises short blocks.
-- **Should plain voices wait, so that a weak fundamental is never heard an octave up?** A voice whose second harmonic dominates, under heavy breath of a vowel's color, can look just like an ordinary breathy voice an octave higher. Every threshold that we tried against it also delayed ordinary breathy voices, which have to be reported promptly. So it's still reported, as README.md says under "Limits".
-- **Should a rough voice with no breath always get a pitch?** Rule 6 suggests so. But about an octave above its vowel's first resonance, such a voice has blocks that fit the octave below best, so it's held back as in doubt, sometimes for the whole note. We kept that, since the alternative is a wrong octave.
+None.
 
 ## Rules that must always hold
 1. The difference function that the running update builds is exactly the one summed sample by sample.
@@ -13,10 +9,30 @@
 3. A block that's below the gate is reported as silent, never as a pitch.
 4. Analysing a block never allocates, frees or panics, so it can't interrupt the audio.
 5. A breathy or quiet onset isn't reported an octave out: no pitch is reported until the estimate has settled, or while its octave is in doubt. README.md gives the limits of that.
-6. A flat singer is shown as flat, by the right number of cents, once any breath has cleared. A vibrato averages to its center, within the limits that README.md gives.
-7. A block with a bad size or target note is refused, and changes nothing.
+6. A flat singer is shown as flat, by the right number of cents, once any breath has cleared. A rough voice whose octave is in doubt may get no pitch. A vibrato averages to its center, within the limits that README.md gives.
+7. A block with a bad size or target note is refused, and changes nothing. So is a note with a bad target, and passing samples or asking for a verdict before any note.
+8. A verdict depends only on the settings, tolerance, target and samples of its note, however they were split and whenever it was asked for before.
+9. Starting a note, passing samples and asking for a verdict never allocate or free memory, however long the note.
+10. A singer with too little clear pitch is never given a center, and never moves the section's.
 
 ## Other rules
+### Verdicts
+- A listener's tolerance is from 1 to 50 whole cents, and 10 by default. Starting a note forgets the last one, even if the target is the same.
+- A note is cut into blocks of the smallest size, and each is reported as a new tracker for that note would report it. A part of a block waits for more.
+- A verdict's times are counts of blocks, rounded up. Each pitch and each mean is rounded to whole cents, with halves away from zero.
+- The first 0.2 seconds of a note's pitches are its entry, and the rest are held. Those within 300 cents of their median, the lower of two middle ones, are kept. The center is their mean.
+- A block sounds unless it's silent, and the verdict is the first of these that applies.
+  1. Resting: no block sounds.
+  2. Too short: under 0.7 seconds of blocks sound.
+  3. The kept pitches number under a quarter of the sounding blocks: no pitch in range if over half of those blocks are unvoiced, and otherwise unclear.
+  4. Wrong note: the center is over 75 cents from the target.
+  5. Flat or sharp: it's beyond the tolerance.
+  6. In tune.
+- The last three give the center. With at least twice one second of held pitches they also give the drift, which is the center of the last second of those less that of the first, each by its own median. Blocks with no pitch don't count toward those seconds.
+- A section's center is the median of its singers' centers, including those of wrong notes. Of two middle ones it's the one nearer zero, or the lower in a tie. With no centers, there's none.
+- A section lists each singer who has a center, flattest first, with their cents from its center. Ties keep their order. A singer's place in the input counts from 0, and counts those who have no center too.
+
+### Blocks
 - Each block is analysed by itself, and the running update is the one from each lag to the next.
 - A singer outside the declared range is unvoiced, apart from the limits that README.md gives.
 - A block's level is its root mean square about its own mean, so a DC offset doesn't count. With a gate of 0, nothing is silent.
