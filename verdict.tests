@@ -1,0 +1,101 @@
+import ./model
+
+// A block lasts a tenth of a second here, so the entry is 2 pitches, and 7 blocks have to sound.
+fn new_summary() -> Summary {
+  var summary = Summary.new(Times.of(1000, 100), 3001)
+  summary.restart(-1500)
+  summary
+}
+
+fn verdict_on(sounds: [Sound]) -> Verdict {
+  var summary = new_summary()
+  for sound in sounds { summary.add(sound) }
+  summary.verdict(10)
+}
+
+fn sung(cents: Cents, blocks: Size) -> List<Sound> { List.filled(blocks, Sound.sung(cents)) }
+fn settling(blocks: Size) -> List<Sound> { List.filled(blocks, Sound.settling) }
+fn unvoiced(blocks: Size) -> List<Sound> { List.filled(blocks, Sound.unvoiced) }
+fn at(center: Cents, drift: Int? = none) -> Intonation { Intonation { center, drift } }
+
+test "times are rounded up to whole blocks" {
+  expect Times.of(48_000, 642) == Times { entry: 15, shortest: 53, second: 75 }
+  expect Times.of(1000, 100) == Times { entry: 2, shortest: 7, second: 10 }
+  expect Times.of(1001, 100) == Times { entry: 3, shortest: 8, second: 11 }
+}
+
+test "any sound counts toward a note's length" {
+  expect verdict_on([]) == :resting
+  expect verdict_on(unvoiced(1)) == :too_short
+  expect verdict_on(sung(0, 6)) == :too_short
+  expect verdict_on(unvoiced(1) + settling(1) + sung(0, 5)) == :in_tune(at(0))
+}
+
+test "the entry is the first pitches, whenever they come" {
+  expect verdict_on(settling(3) + sung(-200, 1) + unvoiced(1) + sung(-100, 1) + sung(0, 3))
+    == :in_tune(at(0))
+  expect verdict_on(sung(-200, 3) + sung(0, 4)) == :flat(at(-40))
+}
+
+test "a quarter of the sound has to be kept, which the entry and a slip aren't" {
+  expect verdict_on(settling(7) + sung(0, 5)) == :in_tune(at(0))
+  expect verdict_on(settling(8) + sung(0, 5)) == :unclear
+  expect verdict_on(settling(7) + sung(0, 4) + sung(1200, 1)) == :unclear
+}
+
+test "there's no pitch in range only if over half of the sound is unvoiced, and too little is kept" {
+  expect verdict_on(unvoiced(4) + settling(4)) == :unclear
+  expect verdict_on(unvoiced(5) + settling(4)) == :no_pitch_in_range
+  expect verdict_on(unvoiced(7) + sung(0, 5)) == :in_tune(at(0))
+}
+
+test "a wrong note is over 75 cents away, on either side" {
+  expect verdict_on(sung(75, 7)) == :sharp(at(75))
+  cents = each(-76, 76)
+  expect verdict_on(sung(cents, 7)) == :wrong_note(at(cents))
+}
+
+test "a drift needs two seconds of held pitches, and gaps don't count toward those" {
+  expect verdict_on(sung(0, 12) + settling(5) + sung(-8, 9)) == :in_tune(at(-4))
+  expect verdict_on(sung(0, 12) + settling(5) + sung(-8, 10)) == :in_tune(at(-4, -8))
+}
+
+test "each second of a drift has its own median" {
+  expect verdict_on(sung(0, 20) + sung(-1200, 10)) == :in_tune(at(0, -1200))
+  expect verdict_on(sung(0, 20) + sung(-1200, 4)) == :in_tune(at(0, 0))
+}
+
+type Near = Int where -90 <= it <= 90
+type Far = Int where -1500 <= it <= 1500
+type Repeats = Int where 1 <= it <= 9
+type Step = near(Near) | far(Far) | unvoiced | settling | restart
+
+test "a summary agrees with the model after each block" (
+  steps: List<(Step, Repeats)>,
+  tolerance: Tolerance,
+) {
+  var summary = new_summary(), sounds = List<Sound>()
+  for (step, repeats) in steps {
+    sound: Sound = match step {
+      :near(cents) => :sung(cents)
+      :far(cents) => :sung(cents)
+      :unvoiced => :unvoiced
+      :settling => :settling
+      :restart => {
+        // Notes have to get long enough for a drift, so most of these are left out.
+        if repeats == 1 {
+          summary.restart(-1500)
+          sounds.clear()
+        }
+
+        continue
+      }
+    }
+
+    for _ in 0..repeats {
+      summary.add(sound)
+      sounds.push(sound)
+      expect summary.verdict(tolerance) == model.verdict_on(sounds, 1000, 100, tolerance)
+    }
+  }
+}
