@@ -4,9 +4,19 @@ pub module
 
 import ./difference { max_block_size }
 import ./level
+import ./listener
 import ./octave
 import ./period
 import ./settling { Estimate, Run }
+import ./tally
+import ./verdict
+
+pub type Listener = listener.Listener
+pub type BadCall = listener.BadCall
+pub type Tolerance = verdict.Tolerance
+pub type Verdict = verdict.Verdict
+pub type Intonation = verdict.Intonation
+pub type Cents = tally.Cents
 
 // A tracker's memory grows with the sample rate, so this stops at the fastest audio converters.
 pub type SampleRate = Int where 1 <= it <= 768_000
@@ -108,7 +118,7 @@ pub type Report =
   | sung(Pitch)
 
 // A MIDI note number. Middle C is 60.
-type Note = Int where 0 <= it <= 127
+internal type Note = Int where 0 <= it <= 127
 
 const a4_note = 69
 
@@ -147,6 +157,12 @@ export fn Tracker.min_block_size(self) -> Size {
   claim @settings.suits_min_block(result)
 
   2 * @differences.size
+}
+
+// Makes the tracker report as a new one would.
+internal fn Tracker.restart(edit self) {
+  @run = none
+  @estimates = proof_only([])
 }
 
 // Analyses the singer's next block, against the MIDI note that the score expects.
@@ -227,7 +243,7 @@ fn Tracker.estimate(edit self, block: [i16], target: Note) -> Pitch? {
   Pitch { period: samples, hz, cents: cents_above(hz, target, @settings.a4_hz) }
 }
 
-fn cents_above(hz: F64, target: Note, a4_hz: Hz) -> F64 {
+internal fn cents_above(hz: F64, target: Note, a4_hz: Hz) -> F64 {
   require 20.0 <= hz <= 20_000.0
 
   // A singer who's flat is never shown as sharp, nor the reverse, and the cents lead back from the

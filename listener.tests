@@ -1,0 +1,205 @@
+import math { tau }
+import random
+import ./model
+import ./verdict { Intonation, Sound }
+import ./voices { Voice, detuned }
+
+const alto = Settings { sample_rate: 48_000, lowest_hz: 160, highest_hz: 750 }
+const second = 48_000
+const a4 = 69
+
+// Returns a tone whose cents from A4 are given for each sample.
+fn gliding(size: Size, cents_at: fn(Int) -> F64) -> List<i16> {
+  var samples = List<i16>(), phase = 0.0
+  for i in 0..size {
+    sample = 3800.0 * phase.sin() + 1900.0 * (2.0 * phase).sin()
+    samples.push(i16(sample.round().to_int() else panic("too loud")))
+    phase += tau * detuned(440.0, cents_at(i)) / 48_000.0
+  }
+
+  samples
+}
+
+fn tone(cents: Int, size: Size = second) -> List<i16> { gliding(size, _ => F64(cents)) }
+fn zeros(size: Size) -> List<i16> { List.filled(size, i16(0)) }
+
+fn scoop() -> List<i16> {
+  gliding(57_600, i => min(300.0 * F64(i) / 14_400.0 - 300.0, 0.0))
+}
+
+fn sag() -> List<i16> {
+  gliding(3 * second, i => if i < 72_000 { 0.0 } else { -30.0 })
+}
+
+fn at(center: Cents, drift: Int? = none) -> Intonation { Intonation { center, drift } }
+
+fn listening() -> Listener {
+  var listener = Listener.new(alto)
+  listener.start_note(a4)
+  listener
+}
+
+fn verdict_on(samples: [i16]) -> Verdict {
+  var listener = listening()
+  listener.hear(samples)
+  listener.verdict()
+}
+
+test "a scoop doesn't make a note flat" { expect verdict_on(scoop()) == :in_tune(at(0)) }
+
+test "a steady note is in tune, flat, sharp or wrong" {
+  expect verdict_on(tone(-10)) == :in_tune(at(-10))
+  expect verdict_on(tone(10)) == :in_tune(at(10))
+  expect verdict_on(tone(-11)) == :flat(at(-11))
+  expect verdict_on(tone(11)) == :sharp(at(11))
+  expect verdict_on(tone(-75)) == :flat(at(-75))
+  expect verdict_on(tone(-76)) == :wrong_note(at(-76))
+  expect verdict_on(tone(-1200)) == :wrong_note(at(-1200))
+}
+
+test "a wider tolerance lets more be in tune" {
+  var listener = Listener.new(alto, 25)
+  listener.start_note(a4)
+  listener.hear(tone(-24))
+  expect listener.verdict() == :in_tune(at(-24))
+}
+
+test "a slip of an octave doesn't move the center" {
+  slip = gliding(2 * second, i => if second <= i < 62_400 { -1220.0 } else { -20.0 })
+  expect verdict_on(slip) == :flat(at(-20))
+}
+
+test "a sag shows as a drift, however the note is split and whenever it's asked for" {
+  size = each(1, 128, 4096, 3 * second)
+  var listener = listening()
+  for piece in sag().chunks(size) {
+    listener.hear(piece)
+    listener.hear([])
+    _ = listener.verdict()
+  }
+
+  expect listener.verdict() == :flat(at(-17, -30))
+}
+
+test "a singer with no center gets a reason" {
+  expect verdict_on([]) == :resting
+  expect verdict_on(zeros(second)) == :resting
+  expect verdict_on(tone(1200)) == :no_pitch_in_range
+  expect verdict_on(gliding(second, i => F64(i / 3840 % 2 * 500))) == :unclear
+}
+
+test "a note is too short until its last block is whole" {
+  samples = tone(0, 34_026)
+  var listener = listening()
+  listener.hear(samples[..34_025])
+  expect listener.verdict() == :too_short
+  listener.hear(samples[34_025..])
+  expect listener.verdict() == :in_tune(at(0))
+}
+
+test "silence around a note doesn't count against it" {
+  expect verdict_on(zeros(3 * second) + tone(-24) + zeros(3 * second)) == :flat(at(-24))
+}
+
+test "samples and verdicts are refused before any note" {
+  var listener = Listener.new(alto)
+  expect listener.start_note(-1) fails :not_a_note(-1)
+  expect listener.hear(each(tone(0), [])) fails :no_note_started
+  expect listener.verdict() fails :no_note_started
+  listener.start_note(each(0, 127))
+  expect listener.verdict() == :resting
+}
+
+test "a bad target changes nothing, and a good one forgets the last note" {
+  var listener = listening()
+  listener.hear(sag())
+  expect listener.start_note(128) fails :not_a_note(128)
+  expect listener.verdict() == :flat(at(-17, -30))
+  listener.start_note(a4)
+  expect listener.verdict() == :resting
+  listener.hear(scoop())
+  expect listener.verdict() == :in_tune(at(0))
+}
+
+test "a repeated note has to settle again, and gets none of the last one's samples" {
+  // A drift needs 8 blocks to settle, 15 for the entry and 150 that are held.
+  samples = tone(0, 173 * 642)
+  var listener = listening()
+  listener.hear(samples[..20 * 642 - 1])
+  listener.start_note(a4)
+  listener.hear(samples[..samples.size - 1])
+  expect listener.verdict() == :in_tune(at(0))
+  listener.hear(samples[samples.size - 1..])
+  expect listener.verdict() == :in_tune(at(0, 0))
+}
+
+test "a listener's settings are refused as a tracker's are, and a refusal says what's wrong" {
+  expect Listener.new(Settings { ..alto, lowest_hz: 750 }) fails :empty_range
+  expect "{BadCall.not_a_note(128)}" == "128 isn't a MIDI note, from 0 to 127"
+  expect "{BadCall.no_note_started}" == "no note has been started"
+}
+
+test "a pitch's halves are rounded away from zero" {
+  expect [-10.5, -0.5, -0.49, 0.49, 0.5, 10.5].map(cents => whole(cents)) == [-11, -1, 0, 0, 1, 11]
+}
+
+test "there's room for both ends of any range, in any tuning and from any target" (
+  one: choirpitch.Hz,
+  other: choirpitch.Hz,
+  a4_hz: choirpitch.Hz,
+) {
+  settings = Settings { ..alto, lowest_hz: min(one, other), highest_hz: max(one, other), a4_hz }
+  for target in 0..128 {
+    for hz in [one, other] {
+      cents = whole(cents_above(F64(hz), target, a4_hz))
+      expect 0 <= cents - bottom_of_range(settings, target) < width_of_range(settings)
+    }
+  }
+}
+
+// Its blocks are short, so that many notes can be tried.
+const small = Settings { sample_rate: 9600, lowest_hz: 200, highest_hz: 400 }
+
+// Returns up to five seconds of rests, breaths and tones. Some of those are out of range.
+fn wandering(edit rng: random.Rng) -> List<i16> {
+  var samples = List<i16>()
+  for _ in 0..rng.between(1, 7) {
+    spread = [30.0, 30.0, 200.0, 1600.0][rng.below(4)]
+    (level, breath) = [(0.0, 0.0), (0.0, 900.0)].get(rng.below(8)) else (3000.0, 100.0)
+    hz = detuned(293.66, spread * (rng.float() - 0.5))
+    voice = Voice { hz, level, breath, vibrato_cents: 40.0 * rng.float(), sample_rate: 9600 }
+    samples.append(voice.sing(rng.below(8000), rng.below(1000)))
+  }
+
+  samples
+}
+
+// Returns what a new tracker makes of each whole block that sounds.
+fn sounds_in(samples: [i16], target: Int, size: Size) -> List<Sound> {
+  var tracker = Tracker.new(small), sounds = List<Sound>()
+  for block in samples[..samples.size / size * size].chunks(size) {
+    match tracker.analyse(block, target) {
+      :silent => {}
+      :unvoiced => sounds.push(:unvoiced)
+      :settling => sounds.push(:settling)
+      :sung(pitch) => sounds.push(:sung(pitch.cents.round().to_int() else panic("no cents")))
+    }
+  }
+
+  sounds
+}
+
+test "each of a listener's notes gets the model's verdict on a new tracker's reports" {
+  var rng = random.new(each(0..20))
+  tolerance = rng.between(1, 50)
+  size = Tracker.new(small).min_block_size()
+  var listener = Listener.new(small, tolerance)
+  for _ in 0..3 {
+    target = [62, 62, 62, 50][rng.below(4)]
+    samples = wandering(edit rng)
+    listener.start_note(target)
+    for piece in samples.chunks(rng.between(1, 500)) { listener.hear(piece) }
+    sounds = sounds_in(samples, target, size)
+    expect listener.verdict() == model.verdict_on(sounds, 9600, size, tolerance)
+  }
+}
