@@ -7,6 +7,7 @@ import ./level
 import ./listener
 import ./octave
 import ./period
+import ./section
 import ./settling { Estimate, Run }
 import ./tally
 import ./verdict
@@ -17,6 +18,8 @@ pub type Tolerance = verdict.Tolerance
 pub type Verdict = verdict.Verdict
 pub type Intonation = verdict.Intonation
 pub type Cents = tally.Cents
+pub type Section = section.Section
+pub type Standing = section.Standing
 
 // A tracker's memory grows with the sample rate, so this stops at the fastest audio converters.
 pub type SampleRate = Int where 1 <= it <= 768_000
