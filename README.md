@@ -1,5 +1,7 @@
 # choirpitch
-Tells a Rust rehearsal app how many cents each singer is above or below the score's note, from blocks of 16-bit samples. It finds the period from the block's difference function, takes the shortest one whose dip is deep enough, and refines it between samples.
+Tells a Rust rehearsal app who's flat on a held note. From each singer's 16-bit samples it gives a verdict, such as "flat, by 24 cents", or the reason why there isn't one. It then shows where each singer sits in the section.
+
+It finds each block's period from its difference function, takes the shortest one whose dip is deep enough, and refines it between samples.
 
 ## Try it
 ```sh
@@ -8,14 +10,63 @@ cargo run --release --manifest-path hosts/rust/Cargo.toml
 ```
 Four synthetic altos hold an A:
 ```text
-Ada    +3 cents  in tune
-Bea   -24 cents  flat
-Cleo  +15 cents  sharp
-Dora  not singing
+Ada   in tune   +2 cents, drift +0
+Bea   flat     -24 cents, drift +0
+Cleo  sharp    +14 cents, drift +0
+Dora  resting
+
+The section is at +2 cents. From there:
+Bea   -26
+Ada    +0
+Cleo  +12
 ```
 
 ## Use it
-Add `stet_choirpitch = { path = "dist/rust" }` to your dependencies, and make one tracker for each singer.
+Add `stet_choirpitch = { path = "dist/rust" }` to your dependencies, and make one listener for each singer.
+```rust
+use stet_choirpitch::{Listener, Section, Settings, Verdict, DEFAULT_TOLERANCE};
+
+fn main() -> Result<(), Box<dyn std::error::Error>> {
+    // Before the audio starts: the sample rate, the voice's range in Hz, and a tolerance in cents.
+    let mut alto = Listener::new(&Settings::with_defaults(48_000, 160, 750), DEFAULT_TOLERANCE)?;
+    let microphone: Vec<i16> = (0..48_000)
+        .map(|i| (8000.0 * (f64::from(i) * std::f64::consts::TAU * 217.0 / 48_000.0).sin()) as i16)
+        .collect();
+
+    // On the audio thread, with the MIDI note that the score expects. 57 is the A at 220 Hz.
+    alto.start_note(57)?;
+    for samples in microphone.chunks(128) {
+        alto.hear(samples)?;
+    }
+    let verdict = alto.verdict()?;
+    assert!(matches!(&verdict, Verdict::Flat(sung) if sung.center == -24));
+
+    // Off the audio thread, with every singer's verdict.
+    let section = Section::of(&[Verdict::Resting, verdict])?;
+    assert_eq!((section.center, section.singers[0].place), (Some(-24), 1));
+    Ok(())
+}
+```
+A note can have any length, its samples can come in pieces of any size, and you can ask for the verdict at any time. It's the first of these that applies.
+
+| Verdict | When |
+|-|-|
+| `Resting` | Every block is below the gate. |
+| `TooShort` | There's under 0.7 seconds of sound. |
+| `NoPitchInRange` | Under a quarter of the sound counts toward the center, and over half has no pitch in the singer's range. |
+| `Unclear` | Under a quarter of the sound counts toward the center. |
+| `WrongNote` | The center is over 75 cents from the target. |
+| `Flat`, `Sharp` | It's beyond the tolerance, which is from 1 to 50 cents. `DEFAULT_TOLERANCE` is 10. |
+| `InTune` | Otherwise. |
+
+- **The center** is the mean of the note's pitches, in cents above the target. It leaves out their first 0.2 seconds, where singers scoop, and any slip of over 300 cents from the median of the rest. Only the last three rows have one, which `verdict.intonation()` returns.
+- **The drift** comes with it after two seconds of those pitches. It's the last second's center less the first's, so a note that sags has a negative one.
+- **A section's center** is the median of its singers' centers. `singers` lists those who have one, flattest first, each with their index in the input and their cents from the section's center.
+- **Settings** also has `gate`, a root mean square in sample units (100, about -50 dBFS), and `a4_hz` (440). Set the gate above what a resting singer's microphone picks up, or they can get a verdict on a neighbor's note. Declare a range that reaches below any note that will be sung.
+- **On the audio thread,** only call `start_note`, `hear`, `verdict` and `intonation`, or a tracker's `analyse` and `min_block_size`. `Section::of` uses the heap, and so do making or dropping a listener or a tracker, printing and boxing an error. Link a crate from `stet release`, since one from `stet build` uses the heap on each thread's first call.
+
+### Single blocks
+For a live needle, a tracker reports on each block. A listener has one inside it, and gives it blocks of the smallest size.
 ```rust
 use stet_choirpitch::{Report, Settings, Tracker};
 
@@ -36,9 +87,7 @@ fn main() -> Result<(), Box<dyn std::error::Error>> {
     Ok(())
 }
 ```
-- **Blocks** follow one another without overlapping, and have at least `min_block_size()` samples. At 48 kHz that's 642 for a range down to 160 Hz, and 1,576 for one down to 65 Hz. `Singer` in hosts/rust/src/lib.rs gathers shorter callbacks into blocks, and averages a note's reports to even out vibrato. That average includes any scoop or late change of note that's reported.
-- **Settings** also has `gate`, a root mean square in sample units (100, about -50 dBFS), and `a4_hz` (440).
-- **On the audio thread,** only call `analyse` and `min_block_size`. Making or dropping a tracker uses the heap, and so do printing and boxing an error. Link a crate from `stet release`, since one from `stet build` uses the heap on each thread's first call.
+- **Blocks** follow one another without overlapping, and have at least `min_block_size()` samples. At 48 kHz that's 642 for a range down to 160 Hz, and 1,576 for one down to 65 Hz.
 - **Speed.** On one x86-64 server core, a block of 2,048 samples, which lasts 43 ms, took about 75 µs for a bass and 35 µs for a soprano. hosts/rust/examples/timing.rs measures that.
 
 NOTES.md has the exact rules, and the open questions.

@@ -1,9 +1,11 @@
 //! The library's proof doesn't reach the code that Stet puts around it for Rust, so this watches the
 //! heap: Rust's, and on glibc the C library's too, which that code can use without Rust seeing it.
-use rehearsal::{sing, Singer, SAMPLE_RATE};
+use rehearsal::{sing, SAMPLE_RATE};
 use std::alloc::{GlobalAlloc, Layout, System};
-use std::{cell::Cell, thread};
-use stet_choirpitch::Settings;
+use std::{cell::Cell, f64::consts::TAU, thread};
+use stet_choirpitch::{
+    Intonation, Listener, Report, Settings, Tracker, Verdict, DEFAULT_TOLERANCE,
+};
 
 thread_local!(static HEAP_CALLS: Cell<usize> = const { Cell::new(0) });
 
@@ -49,19 +51,77 @@ mod c_heap {
     count!(free(block: *mut c_void) -> () = __libc_free);
 }
 
-#[test]
-fn a_new_audio_thread_never_touches_the_heap_even_for_a_bad_target() {
-    let mut singer = Singer::new(&Settings::with_defaults(SAMPLE_RATE, 160, 750)).unwrap();
-    let (voice, rest) = (sing(57, -20.0, 1), vec![0; 4096]);
-    assert!(HEAP_CALLS.get() > 0);
+fn alto() -> Settings {
+    Settings::with_defaults(SAMPLE_RATE, 160, 750)
+}
 
-    let audio = thread::spawn(move || {
-        let before = HEAP_CALLS.get();
-        singer.hear(&voice, 57).unwrap();
-        singer.hear(&rest, 57).unwrap();
-        assert!(singer.hear(&voice, 128).is_err());
-        assert!(singer.finish_note().is_some());
-        HEAP_CALLS.get() - before
+/// Runs the work on a new thread, whose first calls are the likeliest to use the heap.
+fn heap_calls_in(work: impl FnOnce() + Send) -> usize {
+    assert!(HEAP_CALLS.get() > 0);
+    thread::scope(|scope| {
+        let audio = scope.spawn(|| {
+            let before = HEAP_CALLS.get();
+            work();
+            HEAP_CALLS.get() - before
+        });
+        audio.join().unwrap()
+    })
+}
+
+#[test]
+fn a_tracker_never_touches_the_heap_even_for_a_bad_target() {
+    let mut tracker = Tracker::new(&alto()).unwrap();
+    let voice = sing(57, -20.0, 1);
+    let calls = heap_calls_in(|| {
+        let blocks = voice.chunks_exact(tracker.min_block_size().unwrap());
+        let reports = blocks.map(|block| tracker.analyse(block, 57).unwrap());
+        assert!(reports.filter(|r| matches!(r, Report::Sung(_))).count() > 0);
+        assert!(matches!(
+            tracker.analyse(&[0; 4096], 57),
+            Ok(Report::Silent)
+        ));
+        assert!(tracker.analyse(&voice, 128).is_err());
     });
-    assert_eq!(audio.join().unwrap(), 0);
+    assert_eq!(calls, 0);
+}
+
+#[test]
+fn nor_does_a_listener_even_for_a_refused_call() {
+    let mut listener = Listener::new(&alto(), DEFAULT_TOLERANCE).unwrap();
+    let voice = sing(57, -20.0, 1);
+    let calls = heap_calls_in(|| {
+        assert!(listener.hear(&voice).is_err() && listener.verdict().is_err());
+        for _ in 0..2 {
+            listener.start_note(57).unwrap();
+            listener.hear(&voice).unwrap();
+            listener.hear(&[0; 4096]).unwrap();
+            assert!(listener.start_note(128).is_err());
+            let verdict = listener.verdict().unwrap();
+            assert!(verdict.intonation().unwrap().is_some());
+        }
+    });
+    assert_eq!(calls, 0);
+}
+
+#[test]
+fn nor_does_a_note_of_ten_minutes() {
+    let mut listener = Listener::new(&alto(), DEFAULT_TOLERANCE).unwrap();
+    let step = TAU * 440.0 * (-24.0_f64 / 1200.0).exp2() / SAMPLE_RATE as f64;
+    let calls = heap_calls_in(|| {
+        listener.start_note(69).unwrap();
+        let (mut piece, mut phase) = ([0; 480], 0.0_f64);
+        for _ in 0..600 * SAMPLE_RATE as usize / piece.len() {
+            for sample in &mut piece {
+                *sample = (3800.0 * phase.sin() + 1900.0 * (2.0 * phase).sin()).round() as i16;
+                phase += step;
+            }
+            listener.hear(&piece).unwrap();
+        }
+        let steady = Intonation {
+            center: -24,
+            drift: Some(0),
+        };
+        assert_eq!(listener.verdict().unwrap(), Verdict::Flat(steady));
+    });
+    assert_eq!(calls, 0);
 }

@@ -1,5 +1,5 @@
 //! The largest inputs that the library accepts, as full-scale square waves.
-use stet_choirpitch::{stet, BadBlock, Report, Settings, Tracker};
+use stet_choirpitch::{stet, BadBlock, Intonation, Listener, Report, Settings, Tracker, Verdict};
 
 fn square_wave(period: usize, size: usize) -> Vec<i16> {
     let cycle: Vec<i16> = (0..period)
@@ -44,5 +44,37 @@ fn the_widest_range_at_the_fastest_rate() {
             Ok(Report::Settling)
         ));
         assert_period(tracker.analyse(&samples, 60).unwrap(), period as f64);
+    }
+}
+
+#[test]
+fn a_listener_takes_a_piece_thats_longer_than_any_block() {
+    let mut listener = Listener::new(&Settings::with_defaults(48_000, 160, 750), 10).unwrap();
+    let mut samples = vec![0; (1 << 30) + 48_000];
+    samples[1 << 30..].copy_from_slice(&square_wave(110, 48_000));
+    listener.start_note(69).unwrap();
+    listener.hear(&samples).unwrap();
+    let sung = Intonation {
+        center: -14,
+        drift: None,
+    };
+    assert_eq!(listener.verdict().unwrap(), Verdict::Flat(sung));
+}
+
+#[test]
+fn a_listener_hears_the_notes_that_are_furthest_from_a_target() {
+    for (period, a4_hz, target, center) in [(40, 20, 0, 18_788), (38_000, 20_000, 127, -17_741)] {
+        let settings = Settings {
+            a4_hz,
+            ..Settings::with_defaults(768_000, 20, 20_000)
+        };
+        let mut listener = Listener::new(&settings, 10).unwrap();
+        listener.start_note(target).unwrap();
+        listener.hear(&square_wave(period, 600_000)).unwrap();
+        let sung = Intonation {
+            center,
+            drift: None,
+        };
+        assert_eq!(listener.verdict().unwrap(), Verdict::WrongNote(sung));
     }
 }

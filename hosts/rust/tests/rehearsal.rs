@@ -1,11 +1,14 @@
-use rehearsal::{sing, Singer, SAMPLE_RATE};
+use rehearsal::{sing, SAMPLE_RATE};
 use std::{process::Command, thread};
-use stet_choirpitch::{stet, BadBlock, BadSettings, Report, Settings, Tracker};
+use stet_choirpitch::{
+    stet, BadBlock, BadSettings, Listener, Report, Settings, Tracker, DEFAULT_TOLERANCE,
+};
 
 fn bass() -> Settings {
     Settings::with_defaults(SAMPLE_RATE, 65, 400)
 }
 
+/// The held pitches span 16.1 cycles of vibrato, which average half a cent under its center.
 #[test]
 fn the_demo_shows_who_is_flat() {
     let output = Command::new(env!("CARGO_BIN_EXE_rehearsal"))
@@ -14,7 +17,17 @@ fn the_demo_shows_who_is_flat() {
     assert!(output.status.success());
     assert_eq!(
         String::from_utf8(output.stdout).unwrap(),
-        "Ada    +3 cents  in tune\nBea   -24 cents  flat\nCleo  +15 cents  sharp\nDora  not singing\n"
+        "\
+Ada   in tune   +2 cents, drift +0
+Bea   flat     -24 cents, drift +0
+Cleo  sharp    +14 cents, drift +0
+Dora  resting
+
+The section is at +2 cents. From there:
+Bea   -26
+Ada    +0
+Cleo  +12
+"
     );
 }
 
@@ -23,9 +36,11 @@ fn singers_on_separate_threads_each_get_their_own_pitch() {
     thread::scope(|scope| {
         for (note, cents) in [(38, -30.0), (45, -8.0), (52, 0.0), (64, 20.0)] {
             scope.spawn(move || {
-                let mut singer = Singer::new(&bass()).unwrap();
-                singer.hear(&sing(note, cents, 3), note).unwrap();
-                let heard = singer.finish_note().unwrap();
+                let mut listener = Listener::new(&bass(), DEFAULT_TOLERANCE).unwrap();
+                listener.start_note(note).unwrap();
+                listener.hear(&sing(note, cents, 3)).unwrap();
+                let verdict = listener.verdict().unwrap();
+                let heard = verdict.intonation().unwrap().unwrap().center as f64;
                 assert!(
                     (heard - cents).abs() < 2.0,
                     "{heard} cents, and not {cents}"
@@ -50,6 +65,18 @@ fn bad_settings_are_refused() {
         ..bass()
     });
     assert!(matches!(inaudible, Err(stet::Error::Call(_))));
+}
+
+#[test]
+fn a_tolerance_is_from_1_to_50_cents() {
+    assert_eq!(DEFAULT_TOLERANCE, 10);
+    for tolerance in [1, 50] {
+        assert!(Listener::new(&bass(), tolerance).is_ok());
+    }
+    for tolerance in [0, 51] {
+        let refused = Listener::new(&bass(), tolerance);
+        assert!(matches!(refused, Err(stet::Error::Call(_))));
+    }
 }
 
 #[test]
