@@ -1,6 +1,6 @@
 // Sums up the blocks of one note, and gives the verdict on it.
 
-import ./tally { Cents, Tally, Window }
+import ./tally { Cents, Tally, Window, center_of, kept_of, one_more, out_of_range }
 
 // How many cents a center may be from the target, and still be in tune.
 pub type Tolerance = Int where 1 <= it <= 50
@@ -34,6 +34,13 @@ pub type Verdict =
 
 // Returns none if the singer had too little clear pitch.
 export fn Verdict.intonation(self) -> Intonation? {
+  claim never allocates
+  claim never frees
+  claim (result is none) == (self is :resting | :too_short | :no_pitch_in_range | :unclear)
+  claim if self is :wrong_note(sung) | :flat(sung) | :sharp(sung) | :in_tune(sung) {
+    result == sung
+  }
+
   match self {
     :resting | :too_short | :no_pitch_in_range | :unclear => none
     :wrong_note(sung) | :flat(sung) | :sharp(sung) | :in_tune(sung) => sung
@@ -46,6 +53,10 @@ pub data Times { entry: Size, shortest: Size, second: Size } where second > 0
 pub fn Times.of(sample_rate: Size, block_size: Size) -> Times {
   require sample_rate > 0, block_size > 0
 
+  claim is_fewest(result.entry, block_size, sample_rate, tenths: 2)
+  claim is_fewest(result.shortest, block_size, sample_rate, tenths: 7)
+  claim is_fewest(result.second, block_size, sample_rate, tenths: 10)
+
   Times {
     entry: sample_rate.ceil_div(5 * block_size),
     shortest: (7 * sample_rate).ceil_div(10 * block_size),
@@ -53,37 +64,98 @@ pub fn Times.of(sample_rate: Size, block_size: Size) -> Times {
   }
 }
 
+// These are the fewest blocks that last so many tenths of a second.
+pub spec fn is_fewest(blocks: Int, block_size: Int, sample_rate: Int, tenths: Int) -> Bool {
+  10 * (blocks - 1) * block_size < tenths * sample_rate <= 10 * blocks * block_size
+}
+
+// What a block that isn't silent adds to a note.
+pub type Sound = unvoiced | settling | sung(Cents)
+
+// The rules, in terms of all of a note's sounds. The code keeps only a summary of those.
+pub spec fn is_verdict_on(sounds: [Sound], times: Times, tolerance: Int, verdict: Verdict) -> Bool {
+  held = held_in(sounds, times)
+  if sounds.size == 0 { return verdict is :resting }
+  if sounds.size < times.shortest { return verdict is :too_short }
+  if 4 * kept_of(held).size < sounds.size {
+    is_mostly_unvoiced = 2 * sounds.count(sound => sound is :unvoiced) > sounds.size
+    return if is_mostly_unvoiced { verdict is :no_pitch_in_range } else { verdict is :unclear }
+  }
+
+  sung = verdict.intonation() else return false
+  if sung.center != center_of(held) or not is_drift_of(held, times, sung.drift) { return false }
+  if not -75 <= sung.center <= 75 { return verdict is :wrong_note(_) }
+  if -tolerance <= sung.center <= tolerance { return verdict is :in_tune(_) }
+  if sung.center < 0 { verdict is :flat(_) } else { verdict is :sharp(_) }
+}
+
+pub spec fn is_drift_of(held: [Int], times: Times, drift: Int?) -> Bool {
+  if held.size < 2 * times.second { return drift is none }
+  drift is some(cents)
+    and cents == center_of(held[held.size - times.second..]) - center_of(held[..times.second])
+}
+
+pub spec fn held_in(sounds: [Sound], times: Times) -> [Int] {
+  pitches = pitches_in(sounds)
+  pitches[min(times.entry, pitches.size)..]
+}
+
+pub spec fn pitches_in(sounds: [Sound]) -> [Int] {
+  claim result.size == sounds.count(sound => sound is :sung(_))
+
+  last = sounds.last() else return []
+  earlier = pitches_in(sounds[..sounds.size - 1])
+  if last is :sung(cents) { earlier + [cents] } else { earlier }
+}
+
 // All that a verdict needs to know of a note's blocks, however many there are.
 pub type Summary {
-  times: Times,
+  pub readonly times: Times,
   sounding: Size = 0,
   unvoiced: Size = 0,
   entry_pitches: Size = 0,
   held: Tally,
   first_second_center: Cents? = none,
   last_second: Window,
+  added: ProofOnly<List<Sound>> = proof_only([]),
 }
+  claim @sounding == @added.size and @unvoiced == @added.count(sound => sound is :unvoiced)
+  claim @entry_pitches == min(@times.entry, pitches_in(@added).size)
+  claim @held.pitches() == held_in(@added, @times)
+  claim if @held.pitches().size >= @times.second {
+    @first_second_center is some(cents) and cents == center_of(@held.pitches()[..@times.second])
+  }
+  claim @last_second.capacity() == @times.second
+  claim @last_second.pitches() == @held.pitches()[max(@held.pitches().size - @times.second, 0)..]
+
+pub spec fn Summary.sounds(self) -> [Sound] { @added }
 
 // Makes room for pitches at `width` consecutive cents.
 pub fn Summary.new(times: Times, width: Size) -> Summary {
+  claim result.sounds().size == 0 and result.times == times
+
   Summary { times, held: Tally.new(width), last_second: Window.new(width, times.second) }
 }
 
 // Forgets the note, and moves the room for pitches to start at `lowest`.
 pub fn Summary.restart(edit self, lowest: Cents) {
+  claim @sounds().size == 0 and @times == old @times
+
   @sounding = 0
   @unvoiced = 0
   @entry_pitches = 0
   @held.restart(lowest)
   @first_second_center = none
   @last_second.restart(lowest)
+  @added = proof_only([])
 }
 
-// What a block that isn't silent adds to a note.
-pub type Sound = unvoiced | settling | sung(Cents)
-
 pub fn Summary.add(edit self, sound: Sound) {
-  @sounding += 1
+  claim @sounds() == (old self).sounds() + [sound] and @times == old @times
+  claim never panics except [out_of_range, one_more]
+
+  @sounding = one_more(@sounding)
+  @added = proof_only(@added + [sound])
   match sound {
     :unvoiced => @unvoiced += 1
     :settling => {}
@@ -97,6 +169,14 @@ pub fn Summary.add(edit self, sound: Sound) {
 }
 
 pub fn Summary.verdict(self, tolerance: Tolerance) -> Verdict {
+  claim is_verdict_on(@sounds(), @times, tolerance, result)
+  claim never panics
+
+  // A few stray pitches in a breath or a cough never give a singer a center.
+  claim if result.intonation() is not none {
+    4 * @sounds().count(sound => sound is :sung(_)) >= @sounding >= @times.shortest
+  }
+
   if @sounding == 0 { return :resting }
   if @sounding < @times.shortest { return :too_short }
   center = @clear_center()
@@ -115,8 +195,32 @@ fn Summary.clear_center(self) -> Cents? {
 }
 
 fn Summary.drift(self) -> Int? {
+  claim is_drift_of(@held.pitches(), @times, result)
+
   if @held.size < 2 * @times.second { return none }
   first = try @first_second_center
   last = try @last_second.center()
   last.cents - first
+}
+
+// A singer who stays within the tolerance isn't blamed, and one who stays outside it isn't passed
+// or told to move the wrong way. It doesn't matter what their entry was.
+pub proof fn verdict_is_fair(
+  sounds: [Sound],
+  times: Times,
+  tolerance: Tolerance,
+  verdict: Verdict,
+) {
+  require is_verdict_on(sounds, times, tolerance, verdict), verdict.intonation() is not none
+
+  spec held = held_in(sounds, times)
+
+  claim if held.all(cents => -tolerance <= cents <= tolerance) { verdict is :in_tune(_) }
+  claim if held.all(cents => cents < -tolerance) { verdict is :flat(_) | :wrong_note(_) }
+  claim if held.all(cents => cents > tolerance) { verdict is :sharp(_) | :wrong_note(_) }
+
+  tally.center_is_among(held, -tolerance)
+  tally.center_is_among(held, tolerance)
+  tally.center_is_among(held, -tolerance - 1)
+  tally.center_is_among(held, tolerance + 1)
 }

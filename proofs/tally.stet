@@ -49,3 +49,15 @@ proof fn sum_is_bounded(pitches: [Int], first: Int, end: Int) {
 
   claim -20_000 * part.size <= part.sum() <= 20_000 * part.size
 }
+
+// A center is never beyond all of its pitches.
+pub proof fn center_is_among(pitches: [Int], bound: Int) {
+  require kept_of(pitches).size > 0
+
+  claim if pitches.all(pitch => pitch >= bound) { center_of(pitches) >= bound }
+  claim if pitches.all(pitch => pitch <= bound) { center_of(pitches) <= bound }
+
+  spec kept = kept_of(pitches)
+  prove if pitches.all(pitch => pitch >= bound) { kept.sum() >= bound * kept.size }
+  prove if pitches.all(pitch => pitch <= bound) { kept.sum() <= bound * kept.size }
+}
