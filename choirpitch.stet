@@ -56,6 +56,8 @@ pub spec fn Settings.suits_min_block(self, size: Int) -> Bool {
 
 fn Settings.lags(self) -> Size { period.lags_needed(@sample_rate.ceil_div(@lowest_hz)) }
 
+internal spec fn Settings.min_block_size(self) -> Size { 2 * @lags() }
+
 // The period that a block has, if that's in the singer's range. It comes from the block and the
 // settings alone, so no target can steer it, and nor can an earlier block.
 pub spec fn Settings.period_in(self, block: [i16]) -> F64? {
@@ -157,13 +159,15 @@ export fn Tracker.new(settings: Settings) -> Tracker fails BadSettings {
 
 // The fewest samples that a block may have, which is a little over two of the longest periods.
 export fn Tracker.min_block_size(self) -> Size {
-  claim @settings.suits_min_block(result)
+  claim @settings.suits_min_block(result) and result == @settings.min_block_size()
 
   2 * @differences.size
 }
 
 // Makes the tracker report as a new one would.
 internal fn Tracker.restart(edit self) {
+  claim @heard().size == 0 and @settings == old @settings
+
   @run = none
   @estimates = proof_only([])
 }

@@ -1,8 +1,12 @@
 // Cuts a singer's note into blocks as its samples arrive, and gives a verdict on it at any time.
 
+part proofs/listener
+
 import ./choirpitch { BadBlock, BadSettings, Note, Settings, Tracker, cents_above }
-import ./tally { Cents }
-import ./verdict { Summary, Times, Tolerance, Verdict }
+import ./level
+import ./settling { Estimate }
+import ./tally { Cents, one_more, out_of_range }
+import ./verdict { Sound, Summary, Times, Tolerance, Verdict, is_verdict_on }
 
 export const default_tolerance: Tolerance = 10
 
@@ -18,6 +22,37 @@ BadCall is Shown {
   }
 }
 
+// What a tracker has made of some blocks: the estimates of its run, and a sound for each block that
+// wasn't silent.
+pub spec data Progress { estimates: List<Estimate>, sounds: List<Sound> }
+
+// What a new tracker makes of a note's whole blocks.
+pub spec fn progress_in(samples: [i16], settings: Settings, target: Note) -> Progress {
+  decreases samples.size
+
+  size = settings.min_block_size()
+  if samples.size < size { return Progress { estimates: [], sounds: [] } }
+  end = samples.size - samples.size % size
+  before = progress_in(samples[..end - size], settings, target)
+  before.after(samples[end - size..end], settings, target)
+}
+
+// This is what `Tracker.analyse` claims to report. A listener would panic before it used the 0.
+pub spec fn Progress.after(self, block: [i16], settings: Settings, target: Note) -> Progress {
+  opaque
+
+  if level.is_quiet(block, settings.gate) { return Progress { estimates: [], sounds: @sounds } }
+  next = settings.estimate_of(block, target)
+    else return Progress { estimates: [], sounds: @sounds + [:unvoiced] }
+  estimates = settling.joined(@estimates, next)
+  if not settling.have_settled(estimates, settings.sample_rate) {
+    return Progress { estimates, sounds: @sounds + [:settling] }
+  }
+
+  cents = 1200.0 * (next.hz / F64(settings.a4_hz)).log2() - 100.0 * F64(target - 69)
+  Progress { estimates, sounds: @sounds + [:sung(cents.round().to_int(-20_000, 20_000) else 0)] }
+}
+
 // Listens to one singer. It has all the memory that it will need from the start.
 pub type Listener {
   settings: Settings,
@@ -28,11 +63,35 @@ pub type Listener {
   block: List<i16>,
   filled: Size = 0,
   summary: Summary,
+  analysed: ProofOnly<List<i16>> = proof_only([]),
+} where filled < block.size
+  claim @tracker.is_set_to(@settings) and @block.size == @settings.min_block_size()
+  claim @summary.times == Times.of(@settings.sample_rate, @block.size)
+  claim @analysed.size % @block.size == 0
+  claim if @target is some(note) {
+    progress = progress_in(@analysed, @settings, note)
+    identical(@tracker.heard(), progress.estimates) and @summary.sounds() == progress.sounds
+  }
+
+// All that has been heard since the note started.
+pub spec fn Listener.samples(self) -> [i16] { @analysed + @block[..@filled] }
+
+pub spec fn Listener.is_set_to(self, settings: Settings, tolerance: Int) -> Bool {
+  @settings == settings and @tolerance == tolerance
+}
+
+pub spec fn Listener.has_target(self, target: Int) -> Bool {
+  @target is some(note) and note == target
 }
 
 // This allocates, so call it before the audio starts.
 export fn Listener.new(settings: Settings, tolerance: Tolerance = default_tolerance) -> Listener
     fails BadSettings {
+  claim succeeds == settings.are_workable()
+  claim if succeeds {
+    result.is_set_to(settings, tolerance) and result.target is none
+  }
+
   tracker = Tracker.new(settings)
   size = tracker.min_block_size()
   summary = Summary.new(Times.of(settings.sample_rate, size), width_of_range(settings))
@@ -43,11 +102,19 @@ export fn Listener.new(settings: Settings, tolerance: Tolerance = default_tolera
 export fn Listener.start_note(edit self, target: Int) fails BadCall {
   claim never allocates
   claim never frees
+  claim never panics except [out_of_range]
+  claim terminates
+
+  claim fails == not 0 <= target <= 127
+  claim if fails { identical(self, old self) }
+  claim if succeeds { @has_target(target) and @samples().size == 0 }
+  claim @is_set_to(old @settings, old @tolerance)
 
   note = Note.of(target) else fail :not_a_note(target)
   @target = note
   @tracker.restart()
   @filled = 0
+  @analysed = proof_only([])
   @summary.restart(bottom_of_range(@settings, note))
 }
 
@@ -55,21 +122,66 @@ export fn Listener.start_note(edit self, target: Int) fails BadCall {
 export fn Listener.hear(edit self, samples: [i16]) fails BadCall {
   claim never allocates
   claim never frees
+  claim never panics except [out_of_range, one_more]
+  claim terminates
+
+  claim fails == (old @target is none)
+  claim if fails { identical(self, old self) }
+  claim if succeeds { @samples() == (old self).samples() + samples }
+  claim @is_set_to(old @settings, old @tolerance) and @target == old @target
 
   target = @target else fail :no_note_started
-  for sample in samples {
-    @block[@filled] = sample
+  for at, sample in samples {
+    invariant @samples() == (old self).samples() + samples[..at]
+    invariant @is_set_to(old @settings, old @tolerance) and @target == target
+
+    @push(sample, target)
+  }
+}
+
+fn Listener.push(edit self, sample: i16, target: Note) {
+  proved require @target == target
+
+  claim @samples() == (old self).samples() + [sample]
+  claim @is_set_to(old @settings, old @tolerance) and @target == target
+  claim never panics except [out_of_range, one_more]
+  claim terminates
+
+  @block[@filled] = sample
+  if @filled + 1 < @block.size {
     @filled += 1
-    if @filled == @block.size {
-      @filled = 0
-      report = @tracker.analyse(@block, target) catch _ { panic("a whole block was refused") }
-      match report {
-        :silent => {}
-        :unvoiced => @summary.add(:unvoiced)
-        :settling => @summary.add(:settling)
-        :sung(pitch) => @summary.add(:sung(whole(pitch.cents)))
-      }
-    }
+    return
+  }
+
+  @filled = 0
+  proof one_block_more(@analysed, @block, @settings, target)
+  add_block(edit @summary, edit @tracker, @block, target, proof_only(@settings))
+  @analysed = proof_only(@analysed + @block)
+}
+
+fn add_block(
+  edit summary: Summary,
+  edit tracker: Tracker,
+  block: [i16],
+  target: Note,
+  settings: ProofOnly<Settings>,
+) {
+  proved require tracker.is_set_to(settings) and block.size == settings.min_block_size()
+
+  spec before = Progress { estimates: (old tracker).heard(), sounds: (old summary).sounds() }
+  spec after = before.after(block, settings, target)
+
+  claim identical(tracker.heard(), after.estimates) and summary.sounds() == after.sounds
+  claim tracker.is_set_to(settings) and summary.times == old summary.times
+  claim never panics except [out_of_range, one_more]
+  claim terminates
+
+  report = tracker.analyse(block, target) catch _ { panic("a whole block was refused") }
+  match report {
+    :silent => {}
+    :unvoiced => summary.add(:unvoiced)
+    :settling => summary.add(:settling)
+    :sung(pitch) => summary.add(:sung(whole(pitch.cents)))
   }
 }
 
@@ -77,8 +189,18 @@ export fn Listener.hear(edit self, samples: [i16]) fails BadCall {
 export fn Listener.verdict(self) -> Verdict fails BadCall {
   claim never allocates
   claim never frees
+  claim never panics
+  claim terminates
+
+  claim fails == (@target is none)
+  claim if succeeds and @target is some(note) {
+    sounds = progress_in(@samples(), @settings, note).sounds
+    times = Times.of(@settings.sample_rate, @settings.min_block_size())
+    is_verdict_on(sounds, times, @tolerance, result)
+  }
 
   if @target is none { fail :no_note_started }
+  proof if @target is some(note) { part_waits(@analysed, @block[..@filled], @settings, note) }
   @summary.verdict(@tolerance)
 }
 
@@ -93,6 +215,4 @@ fn width_of_range(settings: Settings) -> Size {
 }
 
 // Halves are rounded away from zero.
-fn whole(cents: F64) -> Cents {
-  cents.round().to_int(-20_000, 20_000) else panic("audible pitches are within ten octaves")
-}
+fn whole(cents: F64) -> Cents { cents.round().to_int(-20_000, 20_000) else out_of_range() }

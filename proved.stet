@@ -1,7 +1,7 @@
 // Rules that take several calls to state. Each is proved for any tracker and any blocks, so nothing
 // needs to call these.
 
-import ./choirpitch { Settings, Tracker }
+import ./choirpitch { Listener, Settings, Tolerance, Tracker }
 import ./level
 import ./settling { Estimate, agree, samples_after }
 
@@ -234,4 +234,35 @@ pub fn target_plays_no_part(
       else => false
     }
   )
+}
+
+// Two listeners with the same settings give a note the same verdict, whatever they heard before.
+// One gets the note whole, and the other gets it in any pieces and is asked after each.
+pub fn verdict_is_the_notes_alone(
+  settings: Settings,
+  tolerance: Tolerance,
+  edit one: Listener,
+  edit other: Listener,
+  target: Int,
+  samples: [i16],
+  pieces: [List<i16>],
+) -> Bool {
+  proved require one.is_set_to(settings, tolerance) and other.is_set_to(settings, tolerance)
+  proved require 0 <= target <= 127 and pieces.flat_map(piece => piece) == samples
+
+  claim succeeds and result
+
+  one.start_note(target)
+  one.hear(samples)
+
+  other.start_note(target)
+  for at, piece in pieces {
+    invariant other.is_set_to(settings, tolerance) and other.has_target(target)
+    invariant other.samples() == pieces[..at].flat_map(each => each)
+
+    other.hear(piece)
+    _ = other.verdict()
+  }
+
+  one.verdict() == other.verdict()
 }
