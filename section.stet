@@ -21,8 +21,51 @@ data Singer { place: Size, center: Cents }
 
 // This allocates, so call it off the audio thread.
 export fn Section.of(verdicts: [Verdict]) -> Section {
+  claim never panics
+  claim terminates
+
+  // **Who is listed.** Each singer who has a center is, and nobody else.
+  claim (result.center is none) == verdicts.all(verdict => verdict.intonation() is none)
+  claim every place, verdict in verdicts {
+    if verdict.intonation() is not none { result.singers.any(singer => singer.place == place) }
+  }
+
+  claim every singer in result.singers {
+    singer.place < verdicts.size
+      and verdicts[singer.place].intonation() is some(sung)
+      and result.center is some(center)
+      and singer.cents == sung.center - center
+  }
+
+  // **The order,** which also means that nobody is listed twice.
+  claim every j, later in result.singers {
+    every earlier in result.singers[..j] {
+      earlier.cents < later.cents or (earlier.cents == later.cents and earlier.place < later.place)
+    }
+  }
+
+  // **The center** is that of a singer in the middle of the list, so nobody else can move it.
+  claim if result.center is some(center) {
+    size = result.singers.size
+    lower = center + result.singers[(size - 1) / 2].cents
+    upper = center + result.singers[size / 2].cents
+    center == if lower + upper < 0 { upper } else { lower }
+  }
+
   var singers = List<Singer>()
   for place, verdict in verdicts {
+    invariant every singer in singers {
+      singer.place < place and verdicts[singer.place].intonation()?.center == singer.center
+    }
+
+    invariant every i in 0..place {
+      if verdicts[i].intonation() is not none { singers.any(singer => singer.place == i) }
+    }
+
+    invariant every j, later in singers {
+      every earlier in singers[..j] { earlier.place < later.place }
+    }
+
     if verdict.intonation() is some(sung) { singers.push(Singer { place, center: sung.center }) }
   }
 
