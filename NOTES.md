@@ -1,7 +1,8 @@
 # Notes
 
 ## Open questions
-None.
+- **Should a wide vibrato on a short note get a center?** Rule 6 says that a vibrato averages to its center. But a note of 0.7 seconds holds only about two cycles, so an in-tune singer with 100 cents each way can be called flat or sharp, by up to 13 cents. We kept the ticket's 0.7 seconds, and README.md gives this as a limit.
+- **Should a note that's split between two pitches be in tune?** It is if it's a semitone flat for half of its held pitches and as sharp for the rest, or an octave down for just under half of them. With under two seconds of those, there's no drift to show it. We kept the ticket's rules, and README.md gives both as limits.
 
 ## Rules that must always hold
 1. The difference function that the running update builds is exactly the one summed sample by sample.
@@ -31,6 +32,7 @@ None.
 - The last three give the center. With at least twice one second of held pitches they also give the drift, which is the center of the last second of those less that of the first, each by its own median. Blocks with no pitch don't count toward those seconds.
 - A section's center is the median of its singers' centers, including those of wrong notes. Of two middle ones it's the one nearer zero, or the lower in a tie. With no centers, there's none.
 - A section lists each singer who has a center, flattest first, with their cents from its center. Ties keep their order. A singer's place in the input counts from 0, and counts those who have no center too.
+- A center is within 20,000 cents of its target, whatever the settings. A section refuses a verdict that the app has made up with one beyond that.
 
 ### Blocks
 - Each block is analysed by itself, and the running update is the one from each lag to the next.

@@ -64,6 +64,7 @@ A note can have any length, its samples can come in pieces of any size, and you 
 - **A section's center** is the median of its singers' centers. `singers` lists those who have one, flattest first, each with their index in the input and their cents from the section's center.
 - **Settings** also has `gate`, a root mean square in sample units (100, about -50 dBFS), and `a4_hz` (440). Set the gate above what a resting singer's microphone picks up, or they can get a verdict on a neighbor's note. Declare a range that reaches below any note that will be sung.
 - **On the audio thread,** only call `start_note`, `hear`, `verdict` and `intonation`, or a tracker's `analyse` and `min_block_size`. `Section::of` uses the heap, and so do making or dropping a listener or a tracker, printing and boxing an error. Link a crate from `stet release`, since one from `stet build` uses the heap on each thread's first call.
+- **Speed.** On one x86-64 server core, a second of an alto's samples took under 1 ms, and a bass's under 2. Starting a note took about 2 µs, and a verdict 10.
 
 ### Single blocks
 For a live needle, a tracker reports on each block. A listener has one inside it, and gives it blocks of the smallest size.
@@ -99,14 +100,21 @@ These voices wait longer for it, or get no pitch.
 - **A voice whose breath is strongest between two harmonics** gets no pitch for as long as that makes a lower octave fit better.
 - **A weak fundamental under a dominant second or third harmonic** waits for colored breath to clear. It's reported once the breath is about 25 dB below it, and seldom while that's within 10 dB. Plain hiss only causes short waits and gaps.
 - **Breath that's strongest on the second harmonic,** and at first louder than the tone, delays a few entries.
-- **A wide vibrato on a voice that's mostly upper harmonics** can leave gaps in long blocks, or get no pitch. The few pitches that are left can average a semitone off, so keep blocks to about 1,024 samples at 48 kHz, or `min_block_size()` if that's more. We saw it from 120 cents each way in blocks of 2,048, and from 65 in blocks of 4,096.
+- **A wide vibrato on a voice that's mostly upper harmonics** can leave gaps in long blocks, or get no pitch. The few pitches that are left can average a semitone off, so keep a tracker's blocks to about 1,024 samples at 48 kHz, or `min_block_size()` if that's more. Longer ones are still accepted and analysed whole, and a listener avoids them. We saw it from 120 cents each way in blocks of 2,048, and from 65 in blocks of 4,096.
 - **A rough voice that's about an octave above its vowel's first resonance,** such as a spoken "ee" on a high note, can get no pitch even with no breath. Its uneven pulses ring that resonance just as breath would.
 
 ## Limits
+**Verdicts**
+- **A wide vibrato doesn't even out over a short note.** At 100 cents each way, the center can be about 13 cents out after 0.7 seconds, 9 after one and 4 after two. So such a singer can be called flat or sharp on a short note. A drift compares single seconds, so it can be 13 cents out however long the note is.
+- **A center is a mean.** A singer who's a semitone flat for half of the held note and as sharp for the rest is in tune, and only a drift would show it. One who comes to the note late, from within 300 cents, is flat or sharp.
+- **A slip of over 300 cents isn't mentioned,** even if it's nearly half of the held note.
+- **A verdict rests on the blocks' reports,** so it shares the limits below. A singer who's heard in the wrong octave for most of a note gets `WrongNote`, and a rough voice in doubt can get `Unclear`.
+
+**Blocks**
 - **The rule misses breath that is itself as steady as a tone, or so heavy that the sung period hardly shows.** The worst that we found is a note above 800 Hz with the resonance a fifth above it. A narrower resonance gets through more often.
-- **The rule doesn't look for a longer period.** Heavy colored breath can hide a weak fundamental altogether, and the voice is then reported an octave up.
+- **The rule doesn't look for a longer period.** Heavy colored breath can hide a weak fundamental altogether, and the voice is then reported an octave up. Ruling that out would make plain voices wait too.
 - **Breath alone,** with a narrow resonance high in the singer's range, can be reported as a note there.
-- **Another steady note in the microphone can put a singer an octave or more down,** unless it's about 17 dB fainter. A neighbor who sings a fifth above or an octave below looks just like a weak fundamental, and so can mains hum.
+- **Another steady note in the microphone can put a singer an octave or more down,** unless it's about 17 dB fainter. A neighbor who sings a fifth above or an octave below looks just like a weak fundamental, and so can mains hum. While the singer rests, a neighbor who's above the gate is taken for them, so set the gate above what the microphone picks up then.
 - **A voice whose other harmonics are 17 dB below its second or third** is heard at that one, even with no breath. It's unvoiced if that's above the range.
 - **A note over a semitone below the declared range can be heard inside it,** since periods that long aren't searched. It's an octave up if its second harmonic dominates, as in an alto's low "oo", and rarely a bright vowel is heard at another pitch. So declare a range that reaches below any note that the singer might hit.
 - **A very bright note above the range** is rarely heard an octave or a twelfth down, at a sample rate near the lowest that's allowed. Otherwise a singer outside the range is unvoiced.
@@ -135,6 +143,14 @@ It also averages two-second notes with a vibrato of up to 150 cents each way, 20
 | Mostly upper harmonics | 1,024 | 0 | 0 |
 | The same | 2,048 | 12 | 12 |
 | The same | 4,096 | 33 | 36 |
+
+And it gives such notes to a listener. Every one gets a center.
+
+| Voice | Seconds | Over 10 cents from its center |
+|-|-:|-:|
+| A strong fundamental | 2 | 0 |
+| The same | 0.75 | 19 |
+| Mostly upper harmonics | 2 | 1, a bass, whose smallest blocks are long |
 
 ## What's proved
 **Settings and blocks**

@@ -157,6 +157,35 @@ test "there's room for both ends of any range, in any tuning and from any target
   }
 }
 
+// The next four are limits that README.md gives.
+test "a wide vibrato can make a short note seem out of tune, and a long one seem to drift" {
+  samples = gliding(216 * 642, i => -100.0 * (tau * 5.5 * F64(i) / 48_000.0).cos())
+  expect verdict_on(samples[..37_000]) == :flat(at(-12))
+  expect verdict_on(samples) == :in_tune(at(0, 9))
+}
+
+test "errors on both sides of a note cancel out" {
+  expect verdict_on(gliding(2 * second, i => if i < 55_000 { -100.0 } else { 100.0 }))
+    == :in_tune(at(0))
+}
+
+test "a slip of under half a note is left out if it's wide, and otherwise moves the center" {
+  expect verdict_on(gliding(2 * second, i => if i < 57_600 { 0.0 } else { -1200.0 }))
+    == :in_tune(at(0))
+  expect verdict_on(gliding(2 * second, i => if i < 28_800 { -200.0 } else { 0.0 }))
+    == :flat(at(-35))
+}
+
+test "a resting singer gets a neighbor's verdict, unless the gate is above that" {
+  neighbor = Voice { hz: detuned(440.0, -24.0), level: 300.0 }.sing(second)
+  expect verdict_on(neighbor) == :flat(at(-24))
+
+  var listener = Listener.new(Settings { ..alto, gate: 400 })
+  listener.start_note(a4)
+  listener.hear(neighbor)
+  expect listener.verdict() == :resting
+}
+
 // Its blocks are short, so that many notes can be tried.
 const small = Settings { sample_rate: 9600, lowest_hz: 200, highest_hz: 400 }
 

@@ -3,7 +3,7 @@
 mod voices;
 
 use std::f64::consts::TAU;
-use stet_choirpitch::{Report, Settings, Tracker};
+use stet_choirpitch::{Listener, Report, Settings, Tracker};
 use voices::{Entry, Rng, Throat, RATE, VOWELS};
 
 const BASS: (i64, i64) = (65, 400);
@@ -225,28 +225,34 @@ fn a_rough_throat() {
     assert_at_most(tally.held_back, 223);
 }
 
-/// Returns how many of 200 held notes have no pitch, and how many average over 10 cents from their
-/// center. Each lasts two seconds, with a vibrato of up to 150 cents each way at a singer's rate.
+/// Returns a singer's settings, the center of their note in Hz, and its samples. It has a vibrato of
+/// up to 150 cents each way, at a singer's rate.
+fn vibrato(harmonics: &[f64], seconds: f64, rng: &mut Rng) -> (Settings, f64, Vec<i16>) {
+    let (low, high) = rng.choose(&[BASS, TENOR, ALTO, SOPRANO]);
+    let hz = rng.between(1.1 * low as f64, 0.9 * high as f64);
+    let (depth, rate) = (rng.between(0.0, 150.0), rng.between(4.5, 7.0));
+    let (start, mut phase) = (rng.between(0.0, TAU), 0.0);
+    let samples: Vec<i16> = (0..(seconds * RATE) as usize)
+        .map(|i| {
+            let off = depth * (start + TAU * rate * i as f64 / RATE).sin();
+            phase += TAU * hz * (off / 1200.0).exp2() / RATE;
+            let partials = harmonics.iter().zip(1..);
+            let tone: f64 = partials
+                .map(|(a, k)| a * (f64::from(k) * phase).sin())
+                .sum();
+            (3000.0 * tone).round() as i16
+        })
+        .collect();
+    (Settings::with_defaults(RATE as i64, low, high), hz, samples)
+}
+
+/// Returns how many of 200 two-second notes have no pitch, and how many average over 10 cents from
+/// their center.
 fn vibratos(harmonics: &[f64], block_size: usize) -> (u32, u32) {
     let (mut unheard, mut skewed, mut rng) = (0, 0, Rng::new(1));
     for _ in 0..200 {
-        let (low, high) = rng.choose(&[BASS, TENOR, ALTO, SOPRANO]);
-        let hz = rng.between(1.1 * low as f64, 0.9 * high as f64);
-        let (depth, rate) = (rng.between(0.0, 150.0), rng.between(4.5, 7.0));
-        let (start, mut phase) = (rng.between(0.0, TAU), 0.0);
-        let samples: Vec<i16> = (0..2 * RATE as usize)
-            .map(|i| {
-                let off = depth * (start + TAU * rate * i as f64 / RATE).sin();
-                phase += TAU * hz * (off / 1200.0).exp2() / RATE;
-                let partials = harmonics.iter().zip(1..);
-                let tone: f64 = partials
-                    .map(|(a, k)| a * (f64::from(k) * phase).sin())
-                    .sum();
-                (3000.0 * tone).round() as i16
-            })
-            .collect();
-
-        let mut tracker = Tracker::new(&Settings::with_defaults(RATE as i64, low, high)).unwrap();
+        let (settings, hz, samples) = vibrato(harmonics, 2.0, &mut rng);
+        let mut tracker = Tracker::new(&settings).unwrap();
         let cents: Vec<f64> = samples
             .chunks_exact(block_size.max(tracker.min_block_size().unwrap()))
             .filter_map(|block| match tracker.analyse(block, 60).unwrap() {
@@ -285,4 +291,37 @@ fn a_vibrato_on_upper_harmonics_in_long_blocks() {
         assert_at_most(unheard, measured_unheard);
         assert_at_most(skewed, measured_skewed);
     }
+}
+
+/// Returns how many of 200 notes get no center, and how many get one that's over 10 cents out.
+fn verdicts_on_vibratos(harmonics: &[f64], seconds: f64) -> (u32, u32) {
+    let (mut unheard, mut skewed, mut rng) = (0, 0, Rng::new(1));
+    for _ in 0..200 {
+        let (settings, hz, samples) = vibrato(harmonics, seconds, &mut rng);
+        let mut listener = Listener::new(&settings, 10).unwrap();
+        listener.start_note(69).unwrap();
+        listener.hear(&samples).unwrap();
+        let cents = (1200.0 * (hz / 440.0).log2()).round() as i64;
+        match listener.verdict().unwrap().intonation().unwrap() {
+            Some(sung) => skewed += u32::from((sung.center - cents).abs() > 10),
+            None => unheard += 1,
+        }
+    }
+    println!("verdicts on {harmonics:?} for {seconds} s: {unheard} unheard, {skewed} skewed");
+    (unheard, skewed)
+}
+
+/// The one that's out, by 11 cents, is a bass's. Even his smallest blocks are sometimes in doubt.
+#[test]
+fn a_verdict_finds_a_vibratos_center() {
+    assert_eq!(verdicts_on_vibratos(&OO, 2.0), (0, 0));
+    assert_eq!(verdicts_on_vibratos(&AH, 2.0), (0, 1));
+}
+
+/// It holds only two or three cycles, so the part of one that's left over doesn't even out.
+#[test]
+fn a_vibrato_on_a_short_note() {
+    let (unheard, skewed) = verdicts_on_vibratos(&OO, 0.75);
+    assert_eq!(unheard, 0);
+    assert_at_most(skewed, 19);
 }
