@@ -153,6 +153,15 @@ And it gives such notes to a listener. Every one gets a center.
 | Mostly upper harmonics | 2 | 1, a bass, whose smallest blocks are long |
 
 ## What's proved
+**Verdicts**
+- A verdict follows the rules in NOTES.md, which the claims state apart from the code: the blocks, their times, the entry, the median, the center, the drift and the order of the verdicts. Each block counts as the claims below say that a new tracker would report it.
+- So two listeners with the same settings and tolerance give a note the same verdict, whatever they heard before, however its samples were split and whenever it was asked for.
+- A singer only gets a center if 0.7 seconds of blocks sound, and at least a quarter of those have a pitch.
+- A singer who gets a center is in tune if all their held pitches are within the tolerance. If those are all below it they're flat or on a wrong note, and if all above, sharp or on a wrong note.
+- A listener refuses a target that isn't a MIDI note, and samples or a request for a verdict before any note. It refuses no others, and a refusal changes nothing.
+- Starting a note, passing samples and asking for a verdict never allocate or free, and always end. Asking never panics. The other two could only panic after 2^56 blocks, which is over 200,000 years, or if the logarithm put a pitch's cents outside the singer's range. That it doesn't is only tested, and is checked on every call.
+- A section lists each singer who has a center, once and in the right order, with their cents from its own. That's the median of those singers' centers, so nobody else can move it.
+
 **Settings and blocks**
 - Settings whose numbers are within their limits are refused if the range is empty or the sample rate is under 24 times its top, and only then.
 - `min_block_size()` is two of the range's longest periods, each rounded up, plus six samples and at most an eighth of a period. So at up to 48 kHz, 2,048 samples are enough for any voice down to 50 Hz.
@@ -176,6 +185,8 @@ And it gives such notes to a listener. Every one gets a center.
 - A tracker can't get stuck. Whatever it has heard, if a block above the gate has a period in range and no doubt, repeating it for a tenth of a second gets a pitch.
 
 ## What's only tested
-That a sung note has the dips that the search looks for, and so that it gets a pitch, in the right octave and with the right cents. The tests use synthetic voices: sums of harmonics with white and colored breath, and pulses through five vowels with jitter and shimmer. The thresholds were chosen on the first kind, and nobody has tried them on recordings. At 48 kHz, clean ones come within 2 cents from 69 to 1,350 Hz. Breath or jitter scatters a single block's estimate by tens of cents, and heavy colored breath by as much as a whole tone, so average over a note.
+That a sung note has the dips that the search looks for, and so that it gets a pitch, in the right octave and with the right cents. The tests use synthetic voices: sums of harmonics with white and colored breath, and pulses through five vowels with jitter and shimmer. The thresholds were chosen on the first kind, and nobody has tried them on recordings. At 48 kHz, clean ones come within 2 cents from 69 to 1,350 Hz. Breath or jitter scatters a single block's estimate by tens of cents, and heavy colored breath by as much as a whole tone, so go by a note's verdict.
 
-The limits on each number in the settings are checked at run time. The Rust caller is only tested, by test/hosts.sh, which also checks that a release's calls from Rust leave the heap alone. Its longest block needs 2 GB of memory.
+Verdicts are also tested against a plain model, in model.tests.
+
+The limits on each number in the settings, on a tolerance and on a center that's passed to a section are checked at run time. The Rust caller is only tested, by test/hosts.sh, which also checks that a release's calls from Rust leave the heap alone, even over a ten-minute note. Its longest block needs 2 GB of memory.
