@@ -131,12 +131,7 @@ export fn Listener.hear(edit self, samples: [i16]) fails BadCall {
   claim @is_set_to(old @settings, old @tolerance) and @target == old @target
 
   target = @target else fail :no_note_started
-  for at, sample in samples {
-    invariant @samples() == (old self).samples() + samples[..at]
-    invariant @is_set_to(old @settings, old @tolerance) and @target == target
-
-    @push(sample, target)
-  }
+  for sample in samples { @push(sample, target) }
 }
 
 fn Listener.push(edit self, sample: i16, target: Note) {

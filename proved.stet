@@ -257,7 +257,6 @@ pub fn verdict_is_the_notes_alone(
 
   other.start_note(target)
   for at, piece in pieces {
-    invariant other.is_set_to(settings, tolerance) and other.has_target(target)
     invariant other.samples() == pieces[..at].flat_map(each => each)
 
     other.hear(piece)

@@ -144,7 +144,6 @@ fn Tally.median_index(self) -> Size {
     i += 1
   }
 
-  proof one_cent_higher(@added, @lowest + i)
   i
 }
 

@@ -16,6 +16,4 @@ proof fn part_waits(whole: [i16], rest: [i16], settings: Settings, target: Note)
   require whole.size % settings.min_block_size() == 0, rest.size < settings.min_block_size()
 
   claim identical(progress_in(whole + rest, settings, target), progress_in(whole, settings, target))
-
-  prove (whole.size + rest.size) % settings.min_block_size() == rest.size
 }

@@ -14,7 +14,6 @@ proof fn kept_around(pitches: [Int], median: Int) {
   claim kept_of(pitches) == between(pitches, median - 300, median + 301)
   claim kept_of(pitches).size > 0
 
-  one_cent_higher(pitches, median)
   prove pitches.has(median)
   prove every other in pitches {
     if is_median(pitches, other) { other == median }
