@@ -158,8 +158,8 @@ And it gives such notes to a listener. Every one gets a center.
 - So two listeners with the same settings and tolerance give a note the same verdict, whatever they heard before, however its samples were split and whenever it was asked for.
 - A singer only gets a center if 0.7 seconds of blocks sound, and at least a quarter of those have a pitch.
 - A singer who gets a center is in tune if all their held pitches are within the tolerance. If those are all below it they're flat or on a wrong note, and if all above, sharp or on a wrong note.
-- A listener refuses a target that isn't a MIDI note, and samples or a request for a verdict before any note. It refuses no others, and a refusal changes nothing.
-- Starting a note, passing samples and asking for a verdict never allocate or free, and always end. Asking never panics. The other two could only panic after 2^56 blocks, which is over 200,000 years, or if the logarithm put a pitch's cents outside the singer's range. That it doesn't is only tested, and is checked on every call.
+- Once it's made, a listener refuses a target that isn't a MIDI note, and samples or a request for a verdict before any note. It refuses no others, and a refusal changes nothing.
+- Starting a note, passing samples and asking for a verdict never allocate or free, and always end. Asking never panics. The other two could only panic after 2^56 blocks, which is over 200,000 years, or if a pitch's cents fell outside the room that a listener keeps for the singer's range. That's checked for every pitch. That it never happens is only tested, since it rests on the logarithm.
 - A section lists each singer who has a center, once and in the right order, with their cents from its own. That's the median of those singers' centers, so nobody else can move it.
 
 **Settings and blocks**
