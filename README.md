@@ -1,5 +1,5 @@
 # choirpitch
-Tells a Rust rehearsal app who's flat on a held note. From each singer's 16-bit samples it gives a verdict, such as "flat, by 24 cents", or the reason why there isn't one. It then shows where each singer sits in the section.
+Tells a Rust rehearsal app who's flat on a held note. From each singer's 16-bit samples it gives a verdict, such as "flat, by 24 cents", "resting" or "unclear". It then shows where each singer sits in the section.
 
 It finds each block's period from its difference function, takes the shortest one whose dip is deep enough, and refines it between samples.
 
