@@ -1,8 +1,7 @@
 # Notes
 
 ## Open questions
-- **Should a wide vibrato on a short note get a center?** Rule 6 says that a vibrato averages to its center. But a note of 0.7 seconds holds only about two cycles, so an in-tune singer with 100 cents each way can be called flat or sharp, by up to 13 cents. We kept the ticket's 0.7 seconds, and README.md gives this as a limit.
-- **Should a note that's split between two pitches be in tune?** It is if it's a semitone flat for half of its held pitches and as sharp for the rest, or an octave down for just under half of them. With under two seconds of those, there's no drift to show it. We kept the ticket's rules, and README.md gives both as limits.
+- **Should a new gate apply to the rest of a note that's under way?** The ticket says that a listener goes by it "from then on". But the note would then have two gates, and its verdict would depend on when the app made the call, which rule 8 forbids. Its earlier blocks aren't kept, so they can't be judged again. We kept rule 8: a note that already has a whole block keeps its gate, and the new one applies from the next note. If you want it to apply at once, rule 8 has to allow that.
 
 ## Rules that must always hold
 1. The difference function that the running update builds is exactly the one summed sample by sample.
@@ -11,10 +10,12 @@
 4. Analysing a block never allocates, frees or panics, so it can't interrupt the audio.
 5. A breathy or quiet onset isn't reported an octave out: no pitch is reported until the estimate has settled, or while its octave is in doubt. README.md gives the limits of that.
 6. A flat singer is shown as flat, by the right number of cents, once any breath has cleared. A rough voice whose octave is in doubt may get no pitch. A vibrato averages to its center, within the limits that README.md gives.
-7. A block with a bad size or target note is refused, and changes nothing. So is a note with a bad target, and passing samples or asking for a verdict before any note.
+7. A block with a bad size or target note is refused, and changes nothing. So is a note with a bad target, a gate that isn't from 0 to 32,768, and passing samples or asking for a verdict or a level before any note.
 8. A verdict depends only on the settings, tolerance, target and samples of its note, however they were split and whenever it was asked for before.
-9. Starting a note, passing samples and asking for a verdict never allocate or free memory, however long the note.
+9. Starting a note, passing samples, setting the gate and asking for a verdict or a level never allocate or free memory, however long the note.
 10. A singer with too little clear pitch is never given a center, and never moves the section's.
+11. Sung again with a gate of one more than its level, a note is resting. With a gate at its level it isn't, if it has a whole block.
+12. Asking for the level changes nothing.
 
 ## Other rules
 ### Verdicts
@@ -33,6 +34,11 @@
 - A section's center is the median of its singers' centers, including those of wrong notes. Of two middle ones it's the one nearer zero, or the lower in a tie. With no centers, there's none.
 - A section lists each singer who has a center, flattest first, with their cents from its center. Ties keep their order. A singer's place in the input counts from 0, and counts those who have no center too.
 - A center is within 20,000 cents of its target, whatever the settings. A section refuses a verdict that the app has made up with one beyond that.
+
+### Sound checks
+- A note's level is the highest level of any of its whole blocks so far, silent ones included, rounded down. With no whole block it's 0.
+- A listener's gate can be set at any time, even before its first note. It holds for all later notes until it's set again, and for that listener alone.
+- A note has one gate, which is the last that was set before its first block was whole. Setting the gate never forgets any of a note's samples.
 
 ### Blocks
 - Each block is analysed by itself, and the running update is the one from each lag to the next.
