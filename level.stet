@@ -1,4 +1,4 @@
-// Decides whether a block is loud enough to analyse.
+// Measures how loud a block is, and decides whether that's enough to analyse.
 
 import ./difference { max_block_size }
 
@@ -12,8 +12,7 @@ pub spec fn is_quiet(block: [i16], gate: Int) -> Bool {
   size * energy - block.sum() * block.sum() < size * size * gate * gate
 }
 
-// A block's level is its root mean square about its own mean, so that a microphone's DC offset
-// can't hold the gate open. Both sides are squared and multiplied out, which keeps this exact.
+// Both sides are squared and multiplied out, which keeps this exact.
 pub fn is_below(block: [i16], gate: Level) -> Bool {
   require block.size <= max_block_size
 
@@ -22,15 +21,30 @@ pub fn is_below(block: [i16], gate: Level) -> Bool {
   // Whatever its shape, a signal that never reaches the gate doesn't open it.
   claim if block.size > 0 and block.all(sample => -gate < sample < gate) { result }
 
+  size = i128(block.size)
+  spread_of(block) < (size * gate) * (size * gate)
+}
+
+// Returns the block's level, rounded down. That's the highest gate that it opens.
+pub fn of(block: [i16]) -> Level {
+  require 0 < block.size <= max_block_size
+
+  size = i128(block.size)
+  Int(spread_of(block) / (size * size)).isqrt()
+}
+
+// A block's level is its root mean square about its own mean, so that a microphone's DC offset
+// can't hold the gate open. This returns the square of that level times the square of the size.
+fn spread_of(block: [i16]) -> i128 {
+  require block.size <= max_block_size
+
   var sum = 0, energy = 0
   for at, sample in block {
     invariant sum == block[..at].sum() and energy == block[..at].sum(each => Int(each) * each)
-    invariant if block.all(each => -gate < each < gate) { energy <= at * (gate * gate - 1) }
 
     sum += sample
     energy += Int(sample) * sample
   }
 
-  size = i128(block.size)
-  size * energy - i128(sum) * sum < (size * gate) * (size * gate)
+  i128(block.size) * energy - i128(sum) * sum
 }
