@@ -3,7 +3,7 @@
 part proofs/listener
 
 import ./choirpitch { BadBlock, BadSettings, Note, Settings, Tracker, cents_above }
-import ./level
+import ./level { Level }
 import ./settling { Estimate }
 import ./tally { Cents, one_more, out_of_range }
 import ./verdict { Sound, Summary, Times, Tolerance, Verdict, is_verdict_on }
@@ -63,6 +63,8 @@ pub type Listener {
   block: List<i16>,
   filled: Size = 0,
   summary: Summary,
+  // The highest level of the note's whole blocks, if it has any.
+  loudest: Level? = none,
   analysed: ProofOnly<List<i16>> = proof_only([]),
 } where filled < block.size
   claim @tracker.is_set_to(@settings) and @block.size == @settings.min_block_size()
@@ -114,6 +116,7 @@ export fn Listener.start_note(edit self, target: Int) fails BadCall {
   @target = note
   @tracker.restart()
   @filled = 0
+  @loudest = none
   @analysed = proof_only([])
   @summary.restart(bottom_of_range(@settings, note))
 }
@@ -151,6 +154,7 @@ fn Listener.push(edit self, sample: i16, target: Note) {
   @filled = 0
   proof one_block_more(@analysed, @block, @settings, target)
   add_block(edit @summary, edit @tracker, @block, target, proof_only(@settings))
+  @loudest = max(@loudest else 0, level.of(@block))
   @analysed = proof_only(@analysed + @block)
 }
 
@@ -197,6 +201,12 @@ export fn Listener.verdict(self) -> Verdict fails BadCall {
   if @target is none { fail :no_note_started }
   proof if @target is some(note) { part_waits(@analysed, @block[..@filled], @settings, note) }
   @summary.verdict(@tolerance)
+}
+
+// Returns the highest level of any of the note's whole blocks so far, or 0 if it has none.
+export fn Listener.level(self) -> Level fails BadCall {
+  if @target is none { fail :no_note_started }
+  @loudest else 0
 }
 
 // A tracker only reports pitches in the singer's range, so a summary only needs room for those. It

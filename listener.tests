@@ -9,10 +9,10 @@ const second = 48_000
 const a4 = 69
 
 // Returns a tone whose cents from A4 are given for each sample.
-fn gliding(size: Size, cents_at: fn(Int) -> F64) -> List<i16> {
+fn gliding(size: Size, cents_at: fn(Int) -> F64, amplitude: F64 = 3800.0) -> List<i16> {
   var samples = List<i16>(), phase = 0.0
   for i in 0..size {
-    sample = 3800.0 * phase.sin() + 1900.0 * (2.0 * phase).sin()
+    sample = amplitude * phase.sin() + amplitude / 2.0 * (2.0 * phase).sin()
     samples.push(i16(sample.round().to_int() else panic("too loud")))
     phase += tau * detuned(440.0, cents_at(i)) / 48_000.0
   }
@@ -22,6 +22,13 @@ fn gliding(size: Size, cents_at: fn(Int) -> F64) -> List<i16> {
 
 fn tone(cents: Int, size: Size = second) -> List<i16> { gliding(size, _ => F64(cents)) }
 fn zeros(size: Size) -> List<i16> { List.filled(size, i16(0)) }
+
+fn alternating(one: i16, other: i16, size: Size = 642) -> List<i16> {
+  List.filled_by(size, i => if i % 2 == 0 { one } else { other })
+}
+
+// What a resting singer's microphone picks up.
+fn neighbor() -> List<i16> { gliding(second, _ => 15.0, 210.0) }
 
 fn scoop() -> List<i16> {
   gliding(57_600, i => min(300.0 * F64(i) / 14_400.0 - 300.0, 0.0))
@@ -157,6 +164,46 @@ test "there's room for both ends of any range, in any tuning and from any target
   }
 }
 
+test "a note's level is that of its loudest whole block, however it's split" {
+  var listener = Listener.new(alto)
+  expect listener.level() fails :no_note_started
+  listener.start_note(a4)
+  expect listener.level() == 0
+
+  samples = alternating(300, -300)
+    + alternating(700, -700)
+    + alternating(20, -20)
+    + alternating(9000, -9000, 640)
+  for piece in samples.chunks(each(samples.size, 1)) { listener.hear(piece) }
+  expect listener.level() == 700
+  listener.hear([9000, -9000])
+  expect listener.level() == 9000
+
+  expect listener.start_note(128) fails :not_a_note(128)
+  expect listener.level() == 9000
+  listener.start_note(a4)
+  expect listener.level() == 0
+}
+
+test "a level counts silent blocks, leaves out a DC offset, and is rounded down" {
+  var listener = listening()
+  listener.hear(alternating(1050, 950))
+  expect listener.verdict() == :resting and listener.level() == 50
+  listener.start_note(a4)
+  listener.hear(alternating(32_767, -32_768))
+  expect listener.level() == 32_767
+}
+
+test "asking for the level changes nothing" {
+  var listener = listening()
+  for piece in neighbor().chunks(500) {
+    listener.hear(piece)
+    _ = listener.level()
+  }
+
+  expect listener.verdict() == :sharp(at(15)) and listener.level() == 166
+}
+
 // The next four are limits that README.md gives.
 test "a wide vibrato can make a short note seem out of tune, and a long one seem to drift" {
   samples = gliding(216 * 642, i => -100.0 * (tau * 5.5 * F64(i) / 48_000.0).cos())
@@ -177,12 +224,12 @@ test "a slip of under half a note is left out if it's wide, and otherwise moves 
 }
 
 test "a resting singer gets a neighbor's verdict, unless the gate is above that" {
-  neighbor = Voice { hz: detuned(440.0, -24.0), level: 300.0 }.sing(second)
-  expect verdict_on(neighbor) == :flat(at(-24))
+  samples = Voice { hz: detuned(440.0, -24.0), level: 300.0 }.sing(second)
+  expect verdict_on(samples) == :flat(at(-24))
 
   var listener = Listener.new(Settings { ..alto, gate: 400 })
   listener.start_note(a4)
-  listener.hear(neighbor)
+  listener.hear(samples)
   expect listener.verdict() == :resting
 }
 
@@ -218,7 +265,7 @@ fn sounds_in(samples: [i16], target: Int, size: Size) -> List<Sound> {
   sounds
 }
 
-test "each of a listener's notes gets the model's verdict on a new tracker's reports" {
+test "each of a listener's notes gets the model's level, and its verdict on a tracker's reports" {
   var rng = random.new(each(0..20))
   tolerance = rng.between(1, 50)
   size = Tracker.new(small).min_block_size()
@@ -230,5 +277,6 @@ test "each of a listener's notes gets the model's verdict on a new tracker's rep
     for piece in samples.chunks(rng.between(1, 500)) { listener.hear(piece) }
     sounds = sounds_in(samples, target, size)
     expect listener.verdict() == model.verdict_on(sounds, 9600, size, tolerance)
+    expect listener.level() == model.level_of(samples, size)
   }
 }

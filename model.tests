@@ -1,4 +1,5 @@
-// The rules for verdicts, written plainly from the ticket's words, for the tests of other modules.
+// The rules for verdicts and levels, written plainly from the tickets' words, for the tests of
+// other modules.
 
 import ./verdict { Intonation, Sound, Verdict }
 
@@ -43,4 +44,16 @@ fn blocks_in(milliseconds: Int, sample_rate: Int, block_size: Int) -> Int {
   var blocks = 0
   while 1000 * blocks * block_size < milliseconds * sample_rate { blocks += 1 }
   blocks
+}
+
+pub fn level_of(samples: [i16], block_size: Size) -> Int {
+  var highest = 0.0
+  for block in samples.chunks(block_size) {
+    if block.size < block_size { break }
+    mean = block.sum(sample => F64(sample)) / F64(block_size)
+    power = block.sum(sample => (F64(sample) - mean).powi(2)) / F64(block_size)
+    highest = max(highest, power.sqrt())
+  }
+
+  highest.floor().to_int() else panic("there's no level")
 }
