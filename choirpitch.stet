@@ -164,10 +164,11 @@ export fn Tracker.min_block_size(self) -> Size {
   2 * @differences.size
 }
 
-// Makes the tracker report as a new one would.
-internal fn Tracker.restart(edit self) {
-  claim @heard().size == 0 and @settings == old @settings
+// Makes the tracker report as a new one with this gate would.
+internal fn Tracker.restart(edit self, gate: Level) {
+  claim @heard().size == 0 and @settings == Settings { ..old @settings, gate }
 
+  @settings.gate = gate
   @run = none
   @estimates = proof_only([])
 }

@@ -11,13 +11,14 @@ import ./verdict { Sound, Summary, Times, Tolerance, Verdict, is_verdict_on }
 export const default_tolerance: Tolerance = 10
 
 // Like a BadBlock, these are failures so that refusing a call doesn't allocate.
-pub type BadCall = not_a_note(Int) | no_note_started
+pub type BadCall = not_a_note(Int) | no_note_started | not_a_gate(Int)
 
 BadCall is Shown {
   fn text(self) -> Text {
     match self {
       :not_a_note(number) => BadBlock.not_a_note(number).text()
       :no_note_started => "no note has been started"
+      :not_a_gate(number) => "{number} isn't a gate, from 0 to 32768"
     }
   }
 }
@@ -55,7 +56,9 @@ pub spec fn Progress.after(self, block: [i16], settings: Settings, target: Note)
 
 // Listens to one singer. It has all the memory that it will need from the start.
 pub type Listener {
+  // What the note is judged by. Later notes get `latest_gate` in place of this gate.
   settings: Settings,
+  latest_gate: Level,
   tolerance: Tolerance,
   tracker: Tracker,
   target: Note? = none,
@@ -97,7 +100,8 @@ export fn Listener.new(settings: Settings, tolerance: Tolerance = default_tolera
   tracker = Tracker.new(settings)
   size = tracker.min_block_size()
   summary = Summary.new(Times.of(settings.sample_rate, size), width_of_range(settings))
-  Listener { settings, tolerance, tracker, block: List.filled(size, 0), summary }
+  block = List.filled(size, i16(0))
+  Listener { settings, latest_gate: settings.gate, tolerance, tracker, block, summary }
 }
 
 // Forgets the last note, and starts one whose target is this MIDI note.
@@ -114,11 +118,23 @@ export fn Listener.start_note(edit self, target: Int) fails BadCall {
 
   note = Note.of(target) else fail :not_a_note(target)
   @target = note
-  @tracker.restart()
+  @settings.gate = @latest_gate
+  @tracker.restart(@latest_gate)
   @filled = 0
   @loudest = none
   @analysed = proof_only([])
   @summary.restart(bottom_of_range(@settings, note))
+}
+
+// Sets the gate for all later notes, and for this one unless it already has a whole block.
+export fn Listener.set_gate(edit self, gate: Int) fails BadCall {
+  @latest_gate = Level.of(gate) else fail :not_a_gate(gate)
+
+  // A note has one gate, or its verdict would depend on when this was called.
+  if @loudest is none {
+    @settings.gate = @latest_gate
+    @tracker.restart(@latest_gate)
+  }
 }
 
 // Takes the note's next samples, however many or few.

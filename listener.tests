@@ -52,6 +52,12 @@ fn verdict_on(samples: [i16]) -> Verdict {
   listener.verdict()
 }
 
+fn Listener.verdict_on_new_note(edit self, samples: [i16]) -> Verdict {
+  @start_note(a4)
+  @hear(samples)
+  @verdict()
+}
+
 test "a scoop doesn't make a note flat" { expect verdict_on(scoop()) == :in_tune(at(0)) }
 
 test "a steady note is in tune, flat, sharp or wrong" {
@@ -144,6 +150,7 @@ test "a listener's settings are refused as a tracker's are, and a refusal says w
   expect Listener.new(Settings { ..alto, lowest_hz: 750 }) fails :empty_range
   expect "{BadCall.not_a_note(128)}" == "128 isn't a MIDI note, from 0 to 127"
   expect "{BadCall.no_note_started}" == "no note has been started"
+  expect "{BadCall.not_a_gate(-1)}" == "-1 isn't a gate, from 0 to 32768"
 }
 
 test "a pitch's halves are rounded away from zero" {
@@ -204,6 +211,76 @@ test "asking for the level changes nothing" {
   expect listener.verdict() == :sharp(at(15)) and listener.level() == 166
 }
 
+test "a sound check shuts out a neighbor, and not the singer" {
+  var listener = Listener.new(alto)
+  expect listener.verdict_on_new_note(neighbor()) == :sharp(at(15)) and listener.level() == 166
+  listener.set_gate(332)
+  expect listener.verdict_on_new_note(neighbor()) == :resting and listener.level() == 166
+  expect listener.verdict_on_new_note(tone(-24)) == :flat(at(-24)) and listener.level() == 3054
+  expect listener.verdict_on_new_note(neighbor()) == :resting
+}
+
+test "a gate can be set before any note, and turned down again" {
+  var listener = Listener.new(alto)
+  listener.set_gate(167)
+  expect listener.level() fails :no_note_started
+  expect listener.verdict_on_new_note(neighbor()) == :resting
+  listener.set_gate(166)
+  expect listener.verdict_on_new_note(neighbor()) == :too_short
+  listener.set_gate(100)
+  expect listener.verdict_on_new_note(neighbor()) == :sharp(at(15))
+}
+
+test "a note with no whole block yet goes by a new gate" {
+  heard = each(0, 1, 641)
+  samples = neighbor()
+  var listener = listening()
+  listener.hear(samples[..heard])
+  listener.set_gate(332)
+  listener.hear(samples[heard..])
+  expect listener.verdict() == :resting
+}
+
+test "a note with a whole block keeps its gate, and the next note gets the new one" {
+  heard = each(642, 24_000, second)
+  (first, then) = each((100, 332), (332, 100))
+  samples = neighbor()
+  var listener = listening()
+  listener.set_gate(first)
+  listener.hear(samples[..heard])
+  listener.set_gate(then)
+  listener.hear(samples[heard..])
+  expect listener.verdict() == if first == 100 { :sharp(at(15)) } else { :resting }
+  expect listener.verdict_on_new_note(samples)
+    == if then == 100 { :sharp(at(15)) } else { :resting }
+}
+
+test "setting the gate loses none of a note's samples, and doesn't make it settle again" {
+  // These are just enough for a drift.
+  samples = tone(0, 173 * 642)
+  var listener = listening()
+  for piece in samples.chunks(500) {
+    listener.hear(piece)
+    listener.set_gate(332)
+  }
+
+  expect listener.verdict() == :in_tune(at(0, 0))
+}
+
+test "a gate is from 0 to 32,768, and any other changes nothing" {
+  var listener = Listener.new(alto)
+  listener.set_gate(332)
+  for gate in [-1, 32_769, Int.min_value(), Int.max_value()] {
+    expect listener.set_gate(gate) fails :not_a_gate(gate)
+  }
+
+  expect listener.verdict_on_new_note(neighbor()) == :resting
+  listener.set_gate(32_768)
+  expect listener.verdict_on_new_note(tone(-24)) == :resting
+  listener.set_gate(0)
+  expect listener.verdict_on_new_note(zeros(second)) == :no_pitch_in_range and listener.level() == 0
+}
+
 // The next four are limits that README.md gives.
 test "a wide vibrato can make a short note seem out of tune, and a long one seem to drift" {
   samples = gliding(216 * 642, i => -100.0 * (tau * 5.5 * F64(i) / 48_000.0).cos())
@@ -251,8 +328,8 @@ fn wandering(edit rng: random.Rng) -> List<i16> {
 }
 
 // Returns what a new tracker makes of each whole block that sounds.
-fn sounds_in(samples: [i16], target: Int, size: Size) -> List<Sound> {
-  var tracker = Tracker.new(small), sounds = List<Sound>()
+fn sounds_in(samples: [i16], target: Int, size: Size, gate: Level = small.gate) -> List<Sound> {
+  var tracker = Tracker.new(Settings { ..small, gate }), sounds = List<Sound>()
   for block in samples[..samples.size / size * size].chunks(size) {
     match tracker.analyse(block, target) {
       :silent => {}
@@ -279,4 +356,43 @@ test "each of a listener's notes gets the model's level, and its verdict on a tr
     expect listener.verdict() == model.verdict_on(sounds, 9600, size, tolerance)
     expect listener.level() == model.level_of(samples, size)
   }
+}
+
+test "a note gets the model's verdict by the last gate that was set before its first block" {
+  var rng = random.new(each(0..20))
+  size = Tracker.new(small).min_block_size()
+  var listener = Listener.new(small), latest_gate = small.gate
+  for _ in 0..3 {
+    samples = wandering(edit rng)
+    listener.start_note(62)
+    var gate = latest_gate, heard = 0
+    for piece in samples.chunks(rng.between(1, 2 * size)) {
+      if rng.below(2) == 0 {
+        // These let through rests, breaths, tones and just the louder blocks of tones.
+        latest_gate = [0, 100, 1500, 3000][rng.below(4)]
+        listener.set_gate(latest_gate)
+        if heard < size { gate = latest_gate }
+      }
+
+      listener.hear(piece)
+      heard += piece.size
+    }
+
+    sounds = sounds_in(samples, 62, size, gate)
+    expect listener.verdict() == model.verdict_on(sounds, 9600, size, default_tolerance)
+    expect listener.level() == model.level_of(samples, size)
+  }
+}
+
+test "a note rests with a gate just over its level, and not with one at its level" {
+  var rng = random.new(each(0..20))
+  samples = wandering(edit rng)
+  has_block = samples.size >= Tracker.new(small).min_block_size()
+  var listener = Listener.new(small)
+  _ = listener.verdict_on_new_note(samples)
+  loudest = listener.level()
+  listener.set_gate(loudest + 1)
+  expect listener.verdict_on_new_note(samples) == :resting
+  listener.set_gate(loudest)
+  expect (listener.verdict_on_new_note(samples) != :resting) == has_block
 }
