@@ -54,6 +54,16 @@ pub spec fn Progress.after(self, block: [i16], settings: Settings, target: Note)
   Progress { estimates, sounds: @sounds + [:sung(cents.round().to_int(-20_000, 20_000) else 0)] }
 }
 
+// Each of a note's whole blocks is below this gate.
+pub spec fn is_all_quiet(samples: [i16], size: Int, gate: Int) -> Bool {
+  require size > 0
+  decreases samples.size
+
+  if samples.size < size { return true }
+  end = samples.size - samples.size % size
+  is_all_quiet(samples[..end - size], size, gate) and level.is_quiet(samples[end - size..end], gate)
+}
+
 // Listens to one singer. It has all the memory that it will need from the start.
 pub type Listener {
   // What the note is judged by. Later notes get `latest_gate` in place of this gate.
@@ -77,12 +87,24 @@ pub type Listener {
     progress = progress_in(@analysed, @settings, note)
     identical(@tracker.heard(), progress.estimates) and @summary.sounds() == progress.sounds
   }
+  claim (@loudest is none) == (@analysed.size == 0)
+  claim if @loudest is some(loudest) {
+    loudest < 32_768 and every gate in 0..=32_768 {
+      is_all_quiet(@analysed, @block.size, gate) == (loudest < gate)
+    }
+  }
+  claim if @loudest is none { @settings.gate == @latest_gate }
 
 // All that has been heard since the note started.
 pub spec fn Listener.samples(self) -> [i16] { @analysed + @block[..@filled] }
 
+// These are the settings for its next note.
 pub spec fn Listener.is_set_to(self, settings: Settings, tolerance: Int) -> Bool {
-  @settings == settings and @tolerance == tolerance
+  Settings { ..@settings, gate: @latest_gate } == settings and @tolerance == tolerance
+}
+
+spec fn Listener.is_set_like(self, other: Listener) -> Bool {
+  @is_set_to(Settings { ..other.settings, gate: other.latest_gate }, other.tolerance)
 }
 
 pub spec fn Listener.has_target(self, target: Int) -> Bool {
@@ -114,7 +136,8 @@ export fn Listener.start_note(edit self, target: Int) fails BadCall {
   claim fails == not 0 <= target <= 127
   claim if fails { identical(self, old self) }
   claim if succeeds { @has_target(target) and @samples().size == 0 }
-  claim @is_set_to(old @settings, old @tolerance)
+  claim if succeeds { @settings.gate == @latest_gate }
+  claim @is_set_like(old self)
 
   note = Note.of(target) else fail :not_a_note(target)
   @target = note
@@ -128,6 +151,25 @@ export fn Listener.start_note(edit self, target: Int) fails BadCall {
 
 // Sets the gate for all later notes, and for this one unless it already has a whole block.
 export fn Listener.set_gate(edit self, gate: Int) fails BadCall {
+  claim never allocates
+  claim never frees
+  claim never panics
+  claim terminates
+
+  spec has_whole_block = (old self).samples().size >= (old @settings).min_block_size()
+
+  claim fails == not 0 <= gate <= 32_768
+  claim if fails { identical(self, old self) }
+  claim if succeeds {
+    @is_set_to(Settings { ..old @settings, gate }, old @tolerance)
+  }
+
+  claim if succeeds {
+    @settings.gate == if has_whole_block { old @settings.gate } else { gate }
+  }
+
+  claim @samples() == (old self).samples() and @target == old @target
+
   @latest_gate = Level.of(gate) else fail :not_a_gate(gate)
 
   // A note has one gate, or its verdict would depend on when this was called.
@@ -147,7 +189,7 @@ export fn Listener.hear(edit self, samples: [i16]) fails BadCall {
   claim fails == (old @target is none)
   claim if fails { identical(self, old self) }
   claim if succeeds { @samples() == (old self).samples() + samples }
-  claim @is_set_to(old @settings, old @tolerance) and @target == old @target
+  claim @is_set_like(old self) and @settings == old @settings and @target == old @target
 
   target = @target else fail :no_note_started
   for sample in samples { @push(sample, target) }
@@ -157,7 +199,7 @@ fn Listener.push(edit self, sample: i16, target: Note) {
   proved require @target == target
 
   claim @samples() == (old self).samples() + [sample]
-  claim @is_set_to(old @settings, old @tolerance) and @target == target
+  claim @is_set_like(old self) and @settings == old @settings and @target == target
   claim never panics except [out_of_range, one_more]
   claim terminates
 
@@ -169,6 +211,7 @@ fn Listener.push(edit self, sample: i16, target: Note) {
 
   @filled = 0
   proof one_block_more(@analysed, @block, @settings, target)
+  proof one_level_more(@analysed, @block)
   add_block(edit @summary, edit @tracker, @block, target, proof_only(@settings))
   @loudest = max(@loudest else 0, level.of(@block))
   @analysed = proof_only(@analysed + @block)
@@ -214,14 +257,40 @@ export fn Listener.verdict(self) -> Verdict fails BadCall {
     is_verdict_on(sounds, times, @tolerance, result)
   }
 
+  // A note rests if all of its whole blocks are below its gate, and only then.
+  claim if succeeds {
+    (result is :resting) == is_all_quiet(@samples(), @settings.min_block_size(), @settings.gate)
+  }
+
   if @target is none { fail :no_note_started }
-  proof if @target is some(note) { part_waits(@analysed, @block[..@filled], @settings, note) }
+  proof if @target is some(note) {
+    part_waits(@analysed, @block[..@filled], @settings, note)
+    only_quiet_notes_rest(@samples(), @settings, note)
+  }
+
   @summary.verdict(@tolerance)
 }
 
 // Returns the highest level of any of the note's whole blocks so far, or 0 if it has none.
 export fn Listener.level(self) -> Level fails BadCall {
+  claim never allocates
+  claim never frees
+  claim never panics
+  claim terminates
+
+  spec size = @settings.min_block_size()
+
+  claim fails == (@target is none)
+  claim if succeeds { result < 32_768 }
+  claim if succeeds and @samples().size < size { result == 0 }
+
+  // It's the highest gate that any whole block opens.
+  claim if succeeds and @samples().size >= size {
+    every gate in 0..=32_768 { is_all_quiet(@samples(), size, gate) == (result < gate) }
+  }
+
   if @target is none { fail :no_note_started }
+  proof part_has_no_level(@analysed, @block[..@filled], size)
   @loudest else 0
 }
 

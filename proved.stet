@@ -265,3 +265,61 @@ pub fn verdict_is_the_notes_alone(
 
   one.verdict() == other.verdict()
 }
+
+// Nor does it matter when a gate was set. A note whose gate is set partway through gets the verdict
+// of one that had a single gate all along: the old one if it had a whole block, and else the new.
+pub fn note_has_one_gate(
+  settings: Settings,
+  tolerance: Tolerance,
+  edit one: Listener,
+  edit other: Listener,
+  target: Int,
+  samples: [i16],
+  at: Size,
+  gate: level.Level,
+) -> Bool {
+  proved require one.is_set_to(settings, tolerance) and 0 <= target <= 127 and at <= samples.size
+  proved require other.is_set_to(
+    if at < settings.min_block_size() { Settings { ..settings, gate } } else { settings },
+    tolerance,
+  )
+
+  claim succeeds and result
+
+  one.start_note(target)
+  one.hear(samples[..at])
+  one.set_gate(gate)
+  one.hear(samples[at..])
+
+  other.start_note(target)
+  other.hear(samples)
+  one.verdict() == other.verdict()
+}
+
+// Sung again, a note is resting with any gate that's over its level. With any other it isn't, if it
+// has a whole block. Its level is the same either way.
+pub fn level_tells_the_gate(
+  settings: Settings,
+  tolerance: Tolerance,
+  edit listener: Listener,
+  target: Int,
+  samples: [i16],
+  gate: level.Level,
+) -> ProofOnly<Bool> {
+  proved require listener.is_set_to(settings, tolerance) and 0 <= target <= 127
+
+  claim succeeds and result
+
+  listener.start_note(target)
+  listener.hear(samples)
+  loudest = listener.level()
+
+  listener.set_gate(gate)
+  listener.start_note(target)
+  listener.hear(samples)
+  is_resting = listener.verdict() is :resting
+  is_as_loud = listener.level() == loudest
+  proof_only(
+    is_as_loud and is_resting == (gate > loudest or samples.size < settings.min_block_size())
+  )
+}

@@ -1,4 +1,5 @@
-// Proves that a note's samples fall into the same blocks, however they arrive.
+// Proves that a note's samples fall into the same blocks, however they arrive, and that its
+// level and its verdict agree on which of those are quiet.
 
 part of listener
 
@@ -16,4 +17,46 @@ proof fn part_waits(whole: [i16], rest: [i16], settings: Settings, target: Note)
   require whole.size % settings.min_block_size() == 0, rest.size < settings.min_block_size()
 
   claim identical(progress_in(whole + rest, settings, target), progress_in(whole, settings, target))
+}
+
+proof fn one_level_more(whole: [i16], block: [i16]) {
+  require block.size > 0, whole.size % block.size == 0
+
+  claim every gate in 0..=32_768 {
+    is_all_quiet(whole + block, block.size, gate)
+      == (is_all_quiet(whole, block.size, gate) and level.is_quiet(block, gate))
+  }
+}
+
+proof fn part_has_no_level(whole: [i16], rest: [i16], size: Int) {
+  require rest.size < size, whole.size % size == 0
+
+  claim every gate in 0..=32_768 {
+    is_all_quiet(whole + rest, size, gate) == is_all_quiet(whole, size, gate)
+  }
+}
+
+proof fn only_quiet_notes_rest(samples: [i16], settings: Settings, target: Note) {
+  decreases samples.size
+
+  spec size = settings.min_block_size()
+
+  claim (progress_in(samples, settings, target).sounds.size == 0)
+    == is_all_quiet(samples, size, settings.gate)
+
+  if samples.size >= size {
+    end = samples.size - samples.size % size
+    only_quiet_notes_rest(samples[..end - size], settings, target)
+    only_quiet_blocks_rest(
+      progress_in(samples[..end - size], settings, target),
+      samples[end - size..end],
+      settings,
+      target,
+    )
+  }
+}
+
+proof fn only_quiet_blocks_rest(before: Progress, block: [i16], settings: Settings, target: Note) {
+  claim before.after(block, settings, target).sounds.size
+    == before.sounds.size + if level.is_quiet(block, settings.gate) { 0 } else { 1 }
 }
