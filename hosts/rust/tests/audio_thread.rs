@@ -104,6 +104,26 @@ fn nor_does_a_listener_even_for_a_refused_call() {
 }
 
 #[test]
+fn nor_does_a_sound_check_even_with_a_refused_gate() {
+    let mut listener = Listener::new(&alto(), DEFAULT_TOLERANCE).unwrap();
+    let neighbor = sing(57, -20.0, 1);
+    let calls = heap_calls_in(|| {
+        assert!(listener.level().is_err());
+        listener.set_gate(0).unwrap();
+        listener.start_note(57).unwrap();
+        listener.hear(&neighbor).unwrap();
+        listener.set_gate(2 * listener.level().unwrap()).unwrap();
+        for gate in [-1, 32_769, i64::MIN, i64::MAX] {
+            assert!(listener.set_gate(gate).is_err());
+        }
+        listener.start_note(57).unwrap();
+        listener.hear(&neighbor).unwrap();
+        assert_eq!(listener.verdict().unwrap(), Verdict::Resting);
+    });
+    assert_eq!(calls, 0);
+}
+
+#[test]
 fn nor_does_a_note_of_ten_minutes() {
     let mut listener = Listener::new(&alto(), DEFAULT_TOLERANCE).unwrap();
     let step = TAU * 440.0 * (-24.0_f64 / 1200.0).exp2() / SAMPLE_RATE as f64;

@@ -59,6 +59,7 @@ fn a_listener_takes_a_piece_thats_longer_than_any_block() {
         drift: None,
     };
     assert_eq!(listener.verdict().unwrap(), Verdict::Flat(sung));
+    assert_eq!(listener.level().unwrap(), 32_767);
 }
 
 #[test]
@@ -76,5 +77,17 @@ fn a_listener_hears_the_notes_that_are_furthest_from_a_target() {
             drift: None,
         };
         assert_eq!(listener.verdict().unwrap(), Verdict::WrongNote(sung));
+    }
+}
+
+#[test]
+fn a_listeners_longest_block_at_full_scale_opens_all_but_the_highest_gate() {
+    let mut listener = Listener::new(&Settings::with_defaults(768_000, 20, 20_000), 10).unwrap();
+    for (gate, verdict) in [(32_767, Verdict::TooShort), (32_768, Verdict::Resting)] {
+        listener.set_gate(gate).unwrap();
+        listener.start_note(69).unwrap();
+        listener.hear(&square_wave(2, 100_000)).unwrap();
+        assert_eq!(listener.level().unwrap(), 32_767);
+        assert_eq!(listener.verdict().unwrap(), verdict);
     }
 }

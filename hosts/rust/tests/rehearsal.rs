@@ -1,7 +1,7 @@
 use rehearsal::{sing, SAMPLE_RATE};
-use std::{process::Command, thread};
+use std::{process::Command, sync::Barrier, thread};
 use stet_choirpitch::{
-    stet, BadBlock, BadSettings, Listener, Report, Settings, Tracker, DEFAULT_TOLERANCE,
+    stet, BadBlock, BadSettings, Listener, Report, Settings, Tracker, Verdict, DEFAULT_TOLERANCE,
 };
 
 fn bass() -> Settings {
@@ -45,6 +45,26 @@ fn singers_on_separate_threads_each_get_their_own_pitch() {
                     (heard - cents).abs() < 2.0,
                     "{heard} cents, and not {cents}"
                 );
+            });
+        }
+    });
+}
+
+#[test]
+fn listeners_on_separate_threads_each_keep_their_own_gate() {
+    let (settings, voice) = (&bass(), &sing(45, 0.0, 1));
+    let all_set = &Barrier::new(4);
+    thread::scope(|scope| {
+        for gate in [None, Some(32_768), Some(0), Some(20_000)] {
+            scope.spawn(move || {
+                let mut listener = Listener::new(settings, DEFAULT_TOLERANCE).unwrap();
+                listener.start_note(45).unwrap();
+                let set = gate.map(|gate| listener.set_gate(gate));
+                all_set.wait();
+                set.transpose().unwrap();
+                listener.hear(voice).unwrap();
+                let is_resting = listener.verdict().unwrap() == Verdict::Resting;
+                assert_eq!(is_resting, gate >= Some(20_000));
             });
         }
     });
