@@ -62,9 +62,40 @@ A note can have any length, its samples can come in pieces of any size, and you 
 - **The center** is the mean of the note's pitches, in cents above the target. It leaves out their first 0.2 seconds, where singers scoop, and any slip of over 300 cents from the median of the rest. Only the last three rows have one, which `verdict.intonation()` returns.
 - **The drift** comes with it after two seconds of those pitches. It's the last second's center less the first's, so a note that sags has a negative one.
 - **A section's center** is the median of its singers' centers. `singers` lists those who have one, flattest first, each with their index in the input and their cents from the section's center.
-- **Settings** also has `gate`, a root mean square in sample units (100, about -50 dBFS), and `a4_hz` (440). Set the gate above what a resting singer's microphone picks up, or they can get a verdict on a neighbor's note. Declare a range that reaches below any note that will be sung.
-- **On the audio thread,** only call `start_note`, `hear`, `verdict` and `intonation`, or a tracker's `analyse` and `min_block_size`. `Section::of` uses the heap, and so do making or dropping a listener or a tracker, printing and boxing an error. Link a crate from `stet release`, since one from `stet build` uses the heap on each thread's first call.
+- **Settings** also has `gate`, a root mean square in sample units (100, about -50 dBFS), and `a4_hz` (440). Set the gate above what a resting singer's microphone picks up, or they can get a verdict on a neighbor's note. A sound check, below, finds how high. Declare a range that reaches below any note that will be sung.
+- **On the audio thread,** only call `start_note`, `hear`, `set_gate`, `level`, `verdict` and `intonation`, or a tracker's `analyse` and `min_block_size`. `Section::of` uses the heap, and so do making or dropping a listener or a tracker, printing and boxing an error. Link a crate from `stet release`, since one from `stet build` uses the heap on each thread's first call.
 - **Speed.** On one x86-64 server core, a second of an alto's samples took under 1 ms, and a bass's under 2. Starting a note took about 2 µs, and a verdict 10.
+
+### A sound check
+Have one singer rest while the others sing, and then set that singer's gate to twice the level, or the default if that's more. The audio can keep running.
+```rust
+use stet_choirpitch::{Listener, Settings, Verdict, DEFAULT_TOLERANCE};
+
+fn main() -> Result<(), Box<dyn std::error::Error>> {
+    let defaults = Settings::with_defaults(48_000, 160, 750);
+    let mut alto = Listener::new(&defaults, DEFAULT_TOLERANCE)?;
+    let neighbor: Vec<i16> = (0..48_000)
+        .map(|i| (300.0 * (f64::from(i) * std::f64::consts::TAU * 217.0 / 48_000.0).sin()) as i16)
+        .collect();
+
+    // The singer rests, and gets their neighbor's verdict.
+    alto.start_note(57)?;
+    alto.hear(&neighbor)?;
+    assert!(matches!(alto.verdict()?, Verdict::Flat(_)));
+
+    let gate = (2 * alto.level()?).max(defaults.gate);
+    alto.set_gate(gate)?;
+
+    // From the next note on, the neighbor is shut out.
+    alto.start_note(57)?;
+    alto.hear(&neighbor)?;
+    assert_eq!(alto.verdict()?, Verdict::Resting);
+    Ok(())
+}
+```
+- **`level`** is that of the note's loudest whole block so far, silent or not, in the gate's units and rounded down. It's 0 with no whole block, and is refused before any note. One cough raises it, so check again after one.
+- **`set_gate`** takes a number from 0 to 32,768 at any time, and refuses any other. So this check is refused at a level of over 16,384, where the microphone needs moving or turning down.
+- **Start a new note after setting the gate.** A note that already has a whole block keeps the gate that it had, so that its verdict doesn't depend on when you made the call. All later notes get the new one.
 
 ### Single blocks
 For a live needle, a tracker reports on each block. A listener has one inside it, and gives it blocks of the smallest size.
@@ -91,7 +122,7 @@ fn main() -> Result<(), Box<dyn std::error::Error>> {
 - **Blocks** follow one another without overlapping, and have at least `min_block_size()` samples. At 48 kHz that's 642 for a range down to 160 Hz, and 1,576 for one down to 65 Hz.
 - **Speed.** On one x86-64 server core, a block of 2,048 samples, which lasts 43 ms, took about 75 µs for a bass and 35 µs for a soprano. hosts/rust/examples/timing.rs measures that.
 
-NOTES.md has the exact rules, and the open questions.
+NOTES.md has the exact rules, and one open question.
 
 ## When the octave is in doubt
 Breath with a vowel's color can pass for a harmonic of the octave below. So **if a half or a third of the period nearly fits too, what it leaves unexplained has to be a steady tone:** seven eighths of that has to repeat, not counting hiss. Otherwise the report is `Settling`, until the octave has been plain for a twentieth of a second. The rule only withholds pitches, and never changes one.
@@ -114,7 +145,7 @@ These voices wait longer for it, or get no pitch.
 - **The rule misses breath that is itself as steady as a tone, or so heavy that the sung period hardly shows.** The worst that we found is a note above 800 Hz with the resonance a fifth above it. A narrower resonance gets through more often.
 - **The rule doesn't look for a longer period.** Heavy colored breath can hide a weak fundamental altogether, and the voice is then reported an octave up. Ruling that out would make plain voices wait too.
 - **Breath alone,** with a narrow resonance high in the singer's range, can be reported as a note there.
-- **Another steady note in the microphone can put a singer an octave or more down,** unless it's about 17 dB fainter. A neighbor who sings a fifth above or an octave below looks just like a weak fundamental, and so can mains hum. While the singer rests, a neighbor who's above the gate is taken for them, so set the gate above what the microphone picks up then.
+- **Another steady note in the microphone can put a singer an octave or more down,** unless it's about 17 dB fainter. A neighbor who sings a fifth above or an octave below looks just like a weak fundamental, and so can mains hum. While the singer rests, a neighbor who's above the gate is taken for them, so set the gate by a sound check.
 - **A voice whose other harmonics are 17 dB below its second or third** is heard at that one, even with no breath. It's unvoiced if that's above the range.
 - **A note over a semitone below the declared range can be heard inside it,** since periods that long aren't searched. It's an octave up if its second harmonic dominates, as in an alto's low "oo", and rarely a bright vowel is heard at another pitch. So declare a range that reaches below any note that the singer might hit.
 - **A very bright note above the range** is rarely heard an octave or a twelfth down, at a sample rate near the lowest that's allowed. Otherwise a singer outside the range is unvoiced.
@@ -158,9 +189,15 @@ And it gives such notes to a listener. Every one gets a center.
 - So two listeners with the same settings and tolerance give a note the same verdict, whatever they heard before, however its samples were split and whenever it was asked for.
 - A singer only gets a center if 0.7 seconds of blocks sound, and at least a quarter of those have a pitch.
 - A singer who gets a center is in tune if all their held pitches are within the tolerance. If those are all below it they're flat or on a wrong note, and if all above, sharp or on a wrong note.
-- Once it's made, a listener refuses a target that isn't a MIDI note, and samples or a request for a verdict before any note. It refuses no others, and a refusal changes nothing.
+- Once it's made, a listener refuses a target that isn't a MIDI note, a gate that isn't from 0 to 32,768, and samples or a request for a verdict or a level before any note. It refuses no others, and a refusal changes nothing.
 - Starting a note, passing samples and asking for a verdict never allocate or free, and always end. Asking never panics. The other two could only panic after 2^56 blocks, which is over 200,000 years, or if a pitch's cents fell outside the room that a listener keeps for the singer's range. That's checked for every pitch. That it never happens is only tested, since it rests on the logarithm.
 - A section lists each singer who has a center, once and in the right order, with their cents from its own. That's the median of those singers' centers, so nobody else can move it.
+
+**Sound checks**
+- A note's level is the highest gate that any of its whole blocks opens, or 0 if it has none. It's the same whatever the note's gate is.
+- Sung again, a note is resting with any gate that's over its level. With any other it isn't, if it has a whole block. One more than a level is always a gate that can be set.
+- A new gate holds for all later notes until it's set again, and changes no other setting. A note that's under way gets the verdict that it would have had with one gate all along: the old one if it had a whole block, and otherwise the new.
+- Setting the gate and asking for the level never allocate, free or panic, and always end. Asking can't change the listener.
 
 **Settings and blocks**
 - Settings whose numbers are within their limits are refused if the range is empty or the sample rate is under 24 times its top, and only then.
@@ -187,6 +224,8 @@ And it gives such notes to a listener. Every one gets a center.
 ## What's only tested
 That a sung note has the dips that the search looks for, and so that it gets a pitch, in the right octave and with the right cents. The tests use synthetic voices: sums of harmonics with white and colored breath, and pulses through five vowels with jitter and shimmer. The thresholds were chosen on the first kind, and nobody has tried them on recordings. At 48 kHz, clean ones come within 2 cents from 69 to 1,350 Hz. Breath or jitter scatters a single block's estimate by tens of cents, and heavy colored breath by as much as a whole tone, so go by a note's verdict.
 
-Verdicts are also tested against a plain model, in model.tests.
+Verdicts and levels are also tested against a plain model, in model.tests.
+
+That twice a sound check's level shuts out a neighbor and lets the singer through is only tested, on steady tones.
 
 The limits on each number in the settings, on a tolerance and on a center that's passed to a section are checked at run time. The Rust caller is only tested, by test/hosts.sh, which also checks that a release's calls from Rust leave the heap alone, even over a ten-minute note. Its longest block needs 2 GB of memory.
