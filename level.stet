@@ -50,6 +50,8 @@ fn spread_of(block: [i16]) -> i128 {
 
   var sum = 0, energy = 0
   for at, sample in block {
+    // The totals are of the samples so far. Their spread isn't negative, and is under full scale's
+    // since no sample is over 32,767.
     invariant sum == block[..at].sum() and energy == block[..at].sum(each => Int(each) * each)
     invariant sum * sum <= at * energy and energy + sum <= at * 32_768 * 32_767
 
@@ -67,8 +69,6 @@ proof fn spread_stays_positive(size: Int, sum: Int, energy: Int, sample: Int) {
   claim (sum + sample) * (sum + sample) <= (size + 1) * (energy + sample * sample)
 
   prove (size * sample - sum) * (size * sample - sum) >= 0
-  prove size * (energy + size * sample * sample - 2 * sum * sample) >= 0
-  prove energy + size * sample * sample - 2 * sum * sample >= 0
 }
 
 proof fn energy_is_under(block: [i16], gate: Int) {

@@ -47,16 +47,5 @@ proof fn only_quiet_notes_rest(samples: [i16], settings: Settings, target: Note)
   if samples.size >= size {
     end = samples.size - samples.size % size
     only_quiet_notes_rest(samples[..end - size], settings, target)
-    only_quiet_blocks_rest(
-      progress_in(samples[..end - size], settings, target),
-      samples[end - size..end],
-      settings,
-      target,
-    )
   }
-}
-
-proof fn only_quiet_blocks_rest(before: Progress, block: [i16], settings: Settings, target: Note) {
-  claim before.after(block, settings, target).sounds.size
-    == before.sounds.size + if level.is_quiet(block, settings.gate) { 0 } else { 1 }
 }
