@@ -184,11 +184,13 @@ And it gives such notes to a listener. Every one gets a center.
 | Mostly upper harmonics | 2 | 1, a bass, whose smallest blocks are long |
 
 ## What's proved
+These rules are about the pitches that the library reports. **It isn't proved that those match what was sung, so nor is it that an in-tune singer is called in tune.** A center leaves out each block that gets no pitch, and that can skew a vibrato's. REVIEWS.md has cases.
+
 **Verdicts**
-- A verdict follows the rules in NOTES.md, which the claims state apart from the code: the blocks, their times, the entry, the median, the center, the drift and the order of the verdicts. Each block counts as the claims below say that a new tracker would report it.
+- A verdict follows the rules in NOTES.md for cutting a note into blocks, finding its center and its drift, and choosing the verdict. The blocks get the reports that a new tracker would give them.
 - So two listeners with the same settings and tolerance give a note the same verdict, whatever they heard before, however its samples were split and whenever it was asked for.
 - A singer only gets a center if 0.7 seconds of blocks sound, and at least a quarter of those have a pitch.
-- A singer who gets a center is in tune if all their held pitches are within the tolerance. If those are all below it they're flat or on a wrong note, and if all above, sharp or on a wrong note.
+- A singer who gets a center is in tune if all their reported pitches, after the first 0.2 seconds of those, are within the tolerance. If those are all too low they're flat or on a wrong note, and if all too high, sharp or on a wrong note.
 - Once it's made, a listener refuses a target that isn't a MIDI note, a gate that isn't from 0 to 32,768, and samples or a request for a verdict or a level before any note. It refuses no others, and a refusal changes nothing.
 - Starting a note, passing samples and asking for a verdict never allocate or free, and always end. Asking never panics. The other two could only panic after 2^56 blocks, which is over 200,000 years, or if a pitch's cents fell outside the room that a listener keeps for the singer's range. That's checked for every pitch. That it never happens is only tested, since it rests on the logarithm.
 - A section lists each singer who has a center, once and in the right order, with their cents from its own. That's the median of those singers' centers, so nobody else can move it.
@@ -209,16 +211,16 @@ And it gives such notes to a listener. Every one gets a center.
 **The period**
 - The running update gives exactly the difference function that's summed sample by sample.
 - The period comes from the block and the settings alone. The target plays no part in it, or in whether a block is silent or unvoiced, and nor do earlier blocks.
-- The search finds a dip if any gets down to a quarter, and picks the shortest that's deep enough. That takes each dip's floor as given, and assumes that it's a number. Working out a floor between samples is only tested.
-- Refining leaves the period, to the nearest sample, within 7.5% or three samples of that dip. It gives one unless the dip is that close to an end of the lags. Its accuracy is only tested.
+- The search finds a dip if any leaves at most a quarter of the sound unexplained, and picks the shortest period whose dip is deep enough. Measuring a dip's depth is only tested, and the proof assumes that it gives a number.
+- Refining leaves the period, to the nearest sample, within 7.5% or three samples of that dip. It only gives up if the dip is that close to the shortest or longest period that's searched. Its accuracy is only tested.
 - A reported period lies within the singer's range. The library checks that on every call. A block above the gate is unvoiced if the search gives no period in that range, and only then.
 
 **The report**
 - `hz` is the sample rate over the period, and `cents` is 1200 × log2(`hz` / `a4_hz`) - 100 × (target - 69). The logarithm itself is only tested, so the sign and size of the cents are too.
-- A block's octave is found to be in doubt exactly when the rule in NOTES.md says so, which the claims state apart from the code. Such a block never gets a pitch. That the rule catches breath is only tested.
-- Blocks in a row form a run while they have a period and one target, and are all within a minor third. A block gets a pitch if a tenth of a second has followed its run's first block, and a twentieth has followed each one in doubt, and only then. Both times count the block itself.
-- So an onset always waits, and pitches for two blocks in a row, with one target, are within a minor third.
-- A vibrato of up to 150 cents each way leaves no gaps after its first tenth of a second, if it starts from a rest and each block is above the gate and has a period and no doubt. That its reports average to its center is only tested.
+- A block's octave is found to be in doubt exactly when the rule in NOTES.md says so. Such a block never gets a pitch. That the rule catches breath is only tested.
+- A run is a series of blocks that are neither silent nor unvoiced, have one target, and are all within a minor third. A block gets a pitch if its run has gone on for a tenth of a second since its first block, and for a twentieth since any block in doubt, and only then. Both times count the block itself.
+- So a pitch always waits after a silent or unvoiced block or a new target, and pitches for two blocks in a row, with one target, are within a minor third.
+- A vibrato that starts from a rest gets a pitch for every block after that first wait, as long as its estimates stay within 150 cents each way, and no block is silent, unvoiced or in doubt. A real one can have such blocks. That its reports average to its center is only tested, and isn't always so.
 - A tracker can't get stuck. Whatever it has heard, if a block above the gate has a period in range and no doubt, repeating it for a tenth of a second gets a pitch.
 
 ## What's only tested
