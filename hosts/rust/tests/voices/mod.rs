@@ -1,5 +1,6 @@
 //! The `Entry` and the `Throat` of voices.tests, which describes them. They're here too since a
 //! survey needs thousands of notes, and only the built library is fast enough for that.
+#![allow(dead_code)] // Each test file uses only some of the voices.
 use std::f64::consts::{PI, TAU};
 
 pub const RATE: f64 = 48_000.0;
@@ -98,12 +99,71 @@ impl Throat {
                 strength = 1.0 + self.shimmer * rng.normal();
             }
         }
-        for (hz, width_hz) in self.formants.into_iter().zip([80.0, 100.0, 140.0]) {
-            resonate(&mut sound, hz, (-PI * width_hz / RATE).exp());
-        }
-        let gain = 3000.0 / root_mean_square(&sound);
-        sound.iter().map(|x| (gain * x).round() as i16).collect()
+        rounded(&through_vowel(sound, self.formants, 3000.0))
     }
+}
+
+/// What reaches the microphone besides the voice.
+#[derive(Clone, Copy, Debug)]
+pub enum Extra {
+    Nothing,
+    /// Noise through the same vowel, this many dB fainter.
+    Breath(f64),
+    /// The voice again, 60 ms later and at a fifth of its size.
+    Echo,
+}
+
+/// A throat with no jitter or shimmer, whose pitch swings around `center` cents from a MIDI note.
+#[derive(Clone, Copy, Debug)]
+pub struct Vibrato {
+    pub target: i64,
+    pub center: i64,
+    pub cents_each_way: f64,
+    pub hz: f64,
+    pub formants: [f64; 3],
+    pub extra: Extra,
+    pub seconds: f64,
+}
+
+impl Vibrato {
+    pub fn sing(&self, rng: &mut Rng) -> Vec<i16> {
+        let size = (self.seconds * RATE) as usize;
+        let above_a4 = (100 * (self.target - 69) + self.center) as f64;
+        let (mut sound, mut phase, mut last_flow) = (Vec::new(), 0.0, 0.0);
+        for i in 0..size {
+            let flow = puff(phase);
+            sound.push(flow - last_flow);
+            last_flow = flow;
+            let cents = above_a4 + self.cents_each_way * (TAU * self.hz * i as f64 / RATE).sin();
+            phase = (phase + 440.0 * (cents / 1200.0).exp2() / RATE) % 1.0;
+        }
+        let mut sound = through_vowel(sound, self.formants, 3000.0);
+        let extra = match self.extra {
+            Extra::Nothing => Vec::new(),
+            Extra::Breath(decibels) => {
+                let air = (0..size).map(|_| rng.normal()).collect();
+                through_vowel(air, self.formants, 3000.0 / 10_f64.powf(decibels / 20.0))
+            }
+            Extra::Echo => [0.0; 2880].iter().chain(&sound).map(|x| 0.2 * x).collect(),
+        };
+        for (sample, more) in sound.iter_mut().zip(extra) {
+            *sample += more;
+        }
+        rounded(&sound)
+    }
+}
+
+/// Rings a sound through a vowel's resonances, and brings it to this root mean square.
+fn through_vowel(mut sound: Vec<f64>, formants: [f64; 3], level: f64) -> Vec<f64> {
+    for (hz, width_hz) in formants.into_iter().zip([80.0, 100.0, 140.0]) {
+        resonate(&mut sound, hz, (-PI * width_hz / RATE).exp());
+    }
+    let gain = level / root_mean_square(&sound);
+    sound.iter().map(|x| gain * x).collect()
+}
+
+fn rounded(sound: &[f64]) -> Vec<i16> {
+    sound.iter().map(|x| x.round() as i16).collect()
 }
 
 fn puff(phase: f64) -> f64 {
