@@ -1,7 +1,8 @@
 //! A vibrato gets the center that it swings around, though a tracker reports only part of its swing.
 mod voices;
 
-use stet_choirpitch::{Listener, Settings, Verdict, DEFAULT_TOLERANCE};
+use std::thread;
+use stet_choirpitch::{Listener, Report, Settings, Tracker, Verdict, DEFAULT_TOLERANCE};
 use voices::{Extra, Rng, Vibrato, RATE, VOWELS};
 
 type Range = (i64, i64);
@@ -100,4 +101,86 @@ fn a_low_voices_wide_vibrato_on_an_open_vowel() {
             assert_judged_rightly(range, note);
         }
     }
+}
+
+/// The mean of a tracker's pitches after their first 0.2 seconds, if those are a quarter of its blocks.
+fn center_of_pitches_alone(samples: &[i16], settings: &Settings, target: i64) -> Option<i64> {
+    let mut tracker = Tracker::new(settings).unwrap();
+    let size = tracker.min_block_size().unwrap();
+    let pitches: Vec<f64> = samples
+        .chunks_exact(size)
+        .filter_map(|block| match tracker.analyse(block, target).unwrap() {
+            Report::Sung(pitch) => Some(pitch.cents.round()),
+            _ => None,
+        })
+        .skip((RATE as usize).div_ceil(5 * size))
+        .collect();
+    let mean = pitches.iter().sum::<f64>() / pitches.len() as f64;
+    (4 * pitches.len() >= samples.len() / size).then_some(mean.round() as i64)
+}
+
+/// The MIDI note, with its fraction, that has this frequency.
+fn note_at(hz: i64) -> f64 {
+    69.0 + 12.0 * (hz as f64 / 440.0).log2()
+}
+
+/// How many notes had each outcome. A center is right if it's within 10 cents.
+#[derive(Debug, Default)]
+struct Outcomes {
+    right: u32,
+    wrong: u32,
+    no_center: u32,
+    right_by_pitches_alone: u32,
+    /// Of those, the listener doesn't get these right.
+    lost: u32,
+}
+
+/// Surveys 200 three-second vowels for each voice, on any note that's a tone inside its range.
+fn vowels(extra: Extra, seed: u64) -> Outcomes {
+    let (mut outcomes, mut rng) = (Outcomes::default(), Rng::new(seed));
+    for range in [BASS, TENOR, ALTO, SOPRANO].repeat(200) {
+        let (lowest, highest) = (note_at(range.0).ceil(), note_at(range.1).floor());
+        let note = Vibrato {
+            target: rng.between(lowest + 2.0, highest - 1.0) as i64,
+            center: rng.between(-30.0, 30.0).round() as i64,
+            cents_each_way: rng.between(0.0, 150.0),
+            hz: rng.between(4.5, 7.0),
+            formants: rng.choose(&VOWELS),
+            extra,
+            seconds: 3.0,
+        };
+        let (samples, settings) = (note.sing(&mut rng), settings(range));
+        let is_right = |center: Option<i64>| center.map(|cents| (cents - note.center).abs() <= 10);
+        let sung = verdict_on(&samples, &settings, note.target).intonation();
+        let outcome = is_right(sung.unwrap().map(|sung| sung.center));
+        match outcome {
+            Some(true) => outcomes.right += 1,
+            Some(false) => outcomes.wrong += 1,
+            None => outcomes.no_center += 1,
+        }
+        if is_right(center_of_pitches_alone(&samples, &settings, note.target)) == Some(true) {
+            outcomes.right_by_pitches_alone += 1;
+            outcomes.lost += u32::from(outcome != Some(true));
+        }
+    }
+    println!("{extra:?}: {outcomes:?}");
+    outcomes
+}
+
+/// README.md gives these counts. Run with `--nocapture` to see them.
+#[test]
+fn any_vowels_vibrato_is_seldom_misjudged_or_refused() {
+    let surveys = thread::scope(|scope| {
+        [
+            (Extra::Nothing, 1),
+            (Extra::Breath(20.0), 2),
+            (Extra::Breath(15.0), 3),
+            (Extra::Echo, 4),
+        ]
+        .map(|(extra, seed)| scope.spawn(move || vowels(extra, seed)))
+        .map(|survey| survey.join().unwrap())
+    });
+    let total = |count: fn(&Outcomes) -> u32| surveys.iter().map(count).sum::<u32>();
+    assert!(200 * total(|each| each.wrong) <= 3200);
+    assert!(50 * total(|each| each.lost) <= total(|each| each.right_by_pitches_alone));
 }
