@@ -21,8 +21,11 @@
 ### Verdicts
 - A listener's tolerance is from 1 to 50 whole cents, and 10 by default. Starting a note forgets the last one, even if the target is the same.
 - A note is cut into blocks of the smallest size, and each is reported as a new tracker for that note would report it. A part of a block waits for more.
-- A verdict's times are counts of blocks, rounded up. Each pitch and each mean is rounded to whole cents, with halves away from zero.
-- The first 0.2 seconds of a note's pitches are its entry, and the rest are held. Those within 300 cents of their median, the lower of two middle ones, are kept. The center is their mean.
+- A verdict's times are counts of blocks, rounded up. Each pitch, estimate and mean is rounded to whole cents, with halves away from zero.
+- The first 0.2 seconds of a note's pitches are its entry, and the rest are held. Those within 300 cents of their median, the lower of two middle ones, are kept.
+- A pitch's gap is the blocks since the last pitch, and is part of the entry or held as that pitch is. A `settling` block there has a withheld estimate if that's within 300 cents of the last pitch, and the gap misses any other block, even a silent one.
+- A gap that misses a tenth of a second in all is a break, and its estimates are left out. Those of any other gap each count as their mean, if that's within 300 cents of the median.
+- The center is the mean of the blocks that count, which are those estimates and the kept pitches.
 - A block sounds unless it's silent, and the verdict is the first of these that applies.
   1. Resting: no block sounds.
   2. Too short: under 0.7 seconds of blocks sound.
@@ -30,7 +33,7 @@
   4. Wrong note: the center is over 75 cents from the target.
   5. Flat or sharp: it's beyond the tolerance.
   6. In tune.
-- The last three give the center. With at least twice one second of held pitches they also give the drift, which is the center of the last second of those less that of the first, each by its own median. Blocks with no pitch don't count toward those seconds.
+- The last three give the center. With at least twice one second of held pitches they also give the drift, which is the center of the last second of those less that of the first, each with its own gaps and median. Blocks with no pitch don't count toward those seconds.
 - A section's center is the median of its singers' centers, including those of wrong notes. Of two middle ones it's the one nearer zero, or the lower in a tie. With no centers, there's none.
 - A section lists each singer who has a center, flattest first, with their cents from its center. Ties keep their order. A singer's place in the input counts from 0, and counts those who have no center too.
 - A center is within 20,000 cents of its target, whatever the settings. A section refuses a verdict that the app has made up with one beyond that.

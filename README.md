@@ -181,7 +181,7 @@ And it gives such notes to a listener. Every one gets a center.
 |-|-:|-:|
 | A strong fundamental | 2 | 0 |
 | The same | 0.75 | 19 |
-| Mostly upper harmonics | 2 | 1, a bass, whose smallest blocks are long |
+| Mostly upper harmonics | 2 | 0 |
 
 ## What's proved
 These rules are about the pitches that the library reports. **It isn't proved that those match what was sung, so nor is it that an in-tune singer is called in tune.** A center leaves out each block that gets no pitch, and that can skew a vibrato's. REVIEWS.md has cases.

@@ -133,6 +133,7 @@ pub type Tracker {
   differences: List<Int>,
   curve: List<F64>,
   run: Run? = none,
+  estimated_cents: F64 = 0.0,
   estimates: ProofOnly<List<Estimate>> = proof_only([]),
 } where curve.size == differences.size
   claim @settings.are_workable() and @differences.size == @settings.lags()
@@ -163,6 +164,9 @@ export fn Tracker.min_block_size(self) -> Size {
 
   2 * @differences.size
 }
+
+// The cents of the latest block that had a period, even if its pitch was withheld.
+internal fn Tracker.latest_cents(self) -> F64 { @estimated_cents }
 
 // Makes the tracker report as a new one with this gate would.
 internal fn Tracker.restart(edit self, gate: Level) {
@@ -209,6 +213,11 @@ export fn Tracker.analyse(edit self, block: [i16], target: Int) -> Report fails 
     identical(pitch.cents, above_a4 - 100.0 * F64(target - 69))
   }
 
+  claim if succeeds and result is :settling and found is some(samples) {
+    above_a4 = 1200.0 * (F64(@settings.sample_rate) / samples / F64(@settings.a4_hz)).log2()
+    identical(@latest_cents(), above_a4 - 100.0 * F64(target - 69))
+  }
+
   // **Settling.** A block with a period gets a pitch if the estimates have settled, and only then.
   claim if succeeds and result is :silent | :unvoiced { @heard().size == 0 }
   claim if succeeds and result is :settling | :sung(_) {
@@ -230,6 +239,7 @@ export fn Tracker.analyse(edit self, block: [i16], target: Int) -> Report fails 
   @estimates = proof_only([])
   if level.is_below(block, @settings.gate) { return :silent }
   pitch = @estimate(block, note) else return :unvoiced
+  @estimated_cents = pitch.cents
 
   is_in_doubt = octave.is_in_doubt(block, @curve, pitch.period)
   next = Estimate { target, hz: pitch.hz, size: block.size, is_in_doubt }

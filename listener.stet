@@ -3,10 +3,11 @@
 part proofs/listener
 
 import ./choirpitch { BadBlock, BadSettings, Note, Settings, Tracker, cents_above }
+import ./gap { Sound }
 import ./level { Level }
 import ./settling { Estimate }
-import ./tally { Cents, one_more, out_of_range }
-import ./verdict { Sound, Summary, Times, Tolerance, Verdict, is_verdict_on }
+import ./tally { Cents, increased, out_of_range }
+import ./verdict { Summary, Times, Tolerance, Verdict, is_verdict_on }
 
 export const default_tolerance: Tolerance = 10
 
@@ -23,8 +24,7 @@ BadCall is Shown {
   }
 }
 
-// What a tracker has made of some blocks: the estimates of its run, and a sound for each block that
-// wasn't silent.
+// What a tracker has made of some blocks: the estimates of its run, and a sound for each block.
 pub spec data Progress { estimates: List<Estimate>, sounds: List<Sound> }
 
 // What a new tracker makes of a note's whole blocks.
@@ -42,16 +42,20 @@ pub spec fn progress_in(samples: [i16], settings: Settings, target: Note) -> Pro
 pub spec fn Progress.after(self, block: [i16], settings: Settings, target: Note) -> Progress {
   opaque
 
-  if level.is_quiet(block, settings.gate) { return Progress { estimates: [], sounds: @sounds } }
+  if level.is_quiet(block, settings.gate) {
+    return Progress { estimates: [], sounds: @sounds + [:silent] }
+  }
+
   next = settings.estimate_of(block, target)
     else return Progress { estimates: [], sounds: @sounds + [:unvoiced] }
   estimates = settling.joined(@estimates, next)
+  exact = 1200.0 * (next.hz / F64(settings.a4_hz)).log2() - 100.0 * F64(target - 69)
+  cents = exact.round().to_int(-20_000, 20_000) else 0
   if not settling.have_settled(estimates, settings.sample_rate) {
-    return Progress { estimates, sounds: @sounds + [:settling] }
+    return Progress { estimates, sounds: @sounds + [:settling(cents)] }
   }
 
-  cents = 1200.0 * (next.hz / F64(settings.a4_hz)).log2() - 100.0 * F64(target - 69)
-  Progress { estimates, sounds: @sounds + [:sung(cents.round().to_int(-20_000, 20_000) else 0)] }
+  Progress { estimates, sounds: @sounds + [:sung(cents)] }
 }
 
 // Each of a note's whole blocks is below this gate.
@@ -183,7 +187,7 @@ export fn Listener.set_gate(edit self, gate: Int) fails BadCall {
 export fn Listener.hear(edit self, samples: [i16]) fails BadCall {
   claim never allocates
   claim never frees
-  claim never panics except [out_of_range, one_more]
+  claim never panics except [out_of_range, increased]
   claim terminates
 
   claim fails == (old @target is none)
@@ -200,7 +204,7 @@ fn Listener.push(edit self, sample: i16, target: Note) {
 
   claim @samples() == (old self).samples() + [sample]
   claim @is_set_like(old self) and @settings == old @settings and @target == target
-  claim never panics except [out_of_range, one_more]
+  claim never panics except [out_of_range, increased]
   claim terminates
 
   @block[@filled] = sample
@@ -231,14 +235,14 @@ fn add_block(
 
   claim identical(tracker.heard(), after.estimates) and summary.sounds() == after.sounds
   claim tracker.is_set_to(settings) and summary.times == old summary.times
-  claim never panics except [out_of_range, one_more]
+  claim never panics except [out_of_range, increased]
   claim terminates
 
   report = tracker.analyse(block, target) catch _ { panic("a whole block was refused") }
   match report {
-    :silent => {}
+    :silent => summary.add(:silent)
     :unvoiced => summary.add(:unvoiced)
-    :settling => summary.add(:settling)
+    :settling => summary.add(:settling(whole(tracker.latest_cents())))
     :sung(pitch) => summary.add(:sung(whole(pitch.cents)))
   }
 }
@@ -294,7 +298,7 @@ export fn Listener.level(self) -> Level fails BadCall {
   @loudest else 0
 }
 
-// A tracker only reports pitches in the singer's range, so a summary only needs room for those. It
+// A tracker's estimates are all in the singer's range, so a summary only needs room for those. It
 // gets a cent to spare at each end, for rounding.
 fn bottom_of_range(settings: Settings, target: Note) -> Cents {
   whole(cents_above(F64(settings.lowest_hz), target, settings.a4_hz) - 1.0)

@@ -1,7 +1,7 @@
 import math { tau }
 import random
 import ./model
-import ./verdict { Intonation, Sound }
+import ./verdict { Intonation }
 import ./voices { Voice, detuned }
 
 const alto = Settings { sample_rate: 48_000, lowest_hz: 160, highest_hz: 750 }
@@ -327,15 +327,17 @@ fn wandering(edit rng: random.Rng) -> List<i16> {
   samples
 }
 
-// Returns what a new tracker makes of each whole block that sounds.
+fn rounded(cents: F64) -> Cents { cents.round().to_int() else panic("no cents") }
+
+// Returns what a new tracker makes of each whole block.
 fn sounds_in(samples: [i16], target: Int, size: Size, gate: Level = small.gate) -> List<Sound> {
   var tracker = Tracker.new(Settings { ..small, gate }), sounds = List<Sound>()
   for block in samples[..samples.size / size * size].chunks(size) {
     match tracker.analyse(block, target) {
-      :silent => {}
+      :silent => sounds.push(:silent)
       :unvoiced => sounds.push(:unvoiced)
-      :settling => sounds.push(:settling)
-      :sung(pitch) => sounds.push(:sung(pitch.cents.round().to_int() else panic("no cents")))
+      :settling => sounds.push(:settling(rounded(tracker.latest_cents())))
+      :sung(pitch) => sounds.push(:sung(rounded(pitch.cents)))
     }
   }
 

@@ -1,31 +1,71 @@
 // The rules for verdicts and levels, written plainly from the tickets' words, for the tests of
 // other modules.
 
-import ./verdict { Intonation, Sound, Verdict }
+import ./gap { Sound }
+import ./tally { Span }
+import ./verdict { Intonation, Verdict }
+
+// Returns each pitch, with the estimates since the last one that are within 300 cents of that. A
+// gap that misses `pause` blocks has none.
+pub fn spans_in(sounds: [Sound], pause: Int) -> List<Span> {
+  var spans = List<Span>(), start = 0
+  for end, sound in sounds {
+    :sung(pitch) = sound else continue
+    near = sounds[start..end].filter_map(each => {
+      :settling(cents) = each else return none
+      if (cents - try spans.last()?.pitch).abs() <= 300 { Int(cents) } else { none }
+    })
+
+    missed = end - start - near.size
+    spans.push(
+      if missed >= pause or near.is_empty() {
+        Span { pitch, withheld: 0, withheld_mean: pitch }
+      } else {
+        Span { pitch, withheld: near.size, withheld_mean: mean_of(near) }
+      }
+    )
+
+    start = end + 1
+  }
+
+  spans
+}
+
+fn near_median(spans: [Span], cents: [Int]) -> List<Int> {
+  if spans.is_empty() { return [] }
+  median = spans.map(span => span.pitch).sorted()[(spans.size - 1) / 2]
+  cents.filter(each => (each - median).abs() <= 300)
+}
 
 // Returns the pitches that are within 300 cents of their median.
-pub fn kept_of(pitches: [Int]) -> List<Int> {
-  if pitches.is_empty() { return [] }
-  median = pitches.sorted()[(pitches.size - 1) / 2]
-  pitches.filter(pitch => (pitch - median).abs() <= 300)
+pub fn kept_of(spans: [Span]) -> List<Int> {
+  near_median(spans, spans.map(span => Int(span.pitch)))
 }
 
-pub fn center_of(pitches: [Int]) -> Int {
-  kept = kept_of(pitches)
-  (F64(kept.sum()) / F64(kept.size)).round().to_int() else panic("there are no pitches")
+// Returns the cents of each block that counts toward the center.
+pub fn counted_in(spans: [Span]) -> List<Int> {
+  withheld = spans.flat_map(span => List.filled(span.withheld, Int(span.withheld_mean)))
+  kept_of(spans) + near_median(spans, withheld)
 }
 
-// `sounds` has an item for each block that isn't silent.
+pub fn center_of(spans: [Span]) -> Int { mean_of(counted_in(spans)) }
+
+fn mean_of(cents: [Int]) -> Int {
+  (F64(cents.sum()) / F64(cents.size)).round().to_int() else panic("there are no pitches")
+}
+
+// `sounds` has an item for each block.
 pub fn verdict_on(sounds: [Sound], sample_rate: Int, block_size: Int, tolerance: Int) -> Verdict {
   entry = blocks_in(200, sample_rate, block_size)
   second = blocks_in(1000, sample_rate, block_size)
-  pitches = sounds.filter_map(sound => if sound is :sung(cents) { Int(cents) } else { none })
-  held = pitches[min(entry, pitches.size)..]
-  if sounds.is_empty() { return :resting }
-  if sounds.size < blocks_in(700, sample_rate, block_size) { return :too_short }
-  if F64(kept_of(held).size) < F64(sounds.size) / 4.0 {
+  spans = spans_in(sounds, blocks_in(100, sample_rate, block_size))
+  held = spans[min(entry, spans.size)..]
+  sounding = sounds.count(sound => sound is not :silent)
+  if sounding == 0 { return :resting }
+  if sounding < blocks_in(700, sample_rate, block_size) { return :too_short }
+  if F64(kept_of(held).size) < F64(sounding) / 4.0 {
     unvoiced = sounds.count(sound => sound is :unvoiced)
-    return if F64(unvoiced) > F64(sounds.size) / 2.0 { :no_pitch_in_range } else { :unclear }
+    return if F64(unvoiced) > F64(sounding) / 2.0 { :no_pitch_in_range } else { :unclear }
   }
 
   drift: Int? = if held.size >= 2 * second {

@@ -5,8 +5,16 @@ part proofs/tally
 // Whole cents above a target. No settings can put a pitch as much as 19,000 from one.
 pub type Cents = Int where -20_000 <= it <= 20_000
 
-// The rules, in terms of a list of all the pitches. They share no function or constant with the
-// code.
+// A pitch, and the estimates that were withheld in the gap before it. Each of those counts as their
+// mean, so that a gap of any length takes the same room. With none, that mean is the pitch.
+pub data Span { pitch: Cents, withheld: Size, withheld_mean: Cents }
+
+pub spec fn Span.is_above(self, cents: Int) -> Bool { @pitch > cents and @withheld_mean > cents }
+pub spec fn Span.is_below(self, cents: Int) -> Bool { @pitch < cents and @withheld_mean < cents }
+
+// The rules, in terms of a list of all the spans. They share no function or constant with the code.
+
+pub spec fn pitches_of(spans: [Span]) -> [Int] { spans.map(span => Int(span.pitch)) }
 
 // Under half of the pitches are below the median, and at least half are at or below it. So of two
 // middle ones, it's the lower.
@@ -16,88 +24,135 @@ pub spec fn is_median(pitches: [Int], cents: Int) -> Bool {
 
 pub spec fn count_below(pitches: [Int], end: Int) -> Int { pitches.count(pitch => pitch < end) }
 
-pub spec fn kept_of(pitches: [Int]) -> [Int] {
-  median = pitches.filter(pitch => is_median(pitches, pitch)).first() else return []
-  pitches.filter(pitch => median - 300 <= pitch <= median + 300)
+pub spec fn median_of(spans: [Span]) -> Int {
+  pitches = pitches_of(spans)
+  pitches.filter(pitch => is_median(pitches, pitch)).first() else 0
 }
 
-// The mean of the kept pitches, with halves rounded away from zero.
-pub spec fn center_of(pitches: [Int]) -> Int {
-  kept = kept_of(pitches)
-  if kept.size == 0 { return 0 }
-  distance = (2 * kept.sum().abs() + kept.size) / (2 * kept.size)
-  if kept.sum() < 0 { -distance } else { distance }
+pub spec fn kept_of(spans: [Span]) -> [Int] {
+  pitches_of(spans).filter(pitch => median_of(spans) - 300 <= pitch <= median_of(spans) + 300)
+}
+
+// How many blocks count toward the center. They're the pitches and the withheld estimates that are
+// within 300 cents of the median.
+pub spec fn counted_in(spans: [Span]) -> Int {
+  blocks_between(spans, median_of(spans) - 300, median_of(spans) + 301)
+}
+
+pub spec fn center_of(spans: [Span]) -> Int {
+  mean_of(cents_between(spans, median_of(spans) - 300, median_of(spans) + 301), counted_in(spans))
+}
+
+pub spec fn blocks_between(spans: [Span], first: Int, end: Int) -> Int {
+  spans.sum(span => {
+    (if first <= span.pitch < end { 1 } else { 0 })
+      + (if first <= span.withheld_mean < end { Int(span.withheld) } else { 0 })
+  })
+}
+
+pub spec fn cents_between(spans: [Span], first: Int, end: Int) -> Int {
+  spans.sum(span => {
+    (if first <= span.pitch < end { Int(span.pitch) } else { 0 })
+      + (if first <= span.withheld_mean < end { span.withheld * span.withheld_mean } else { 0 })
+  })
+}
+
+// Halves are rounded away from zero.
+pub spec fn mean_of(total: Int, count: Int) -> Int {
+  if count <= 0 { return 0 }
+  distance = (2 * total.abs() + count) / (2 * count)
+  if total < 0 { -distance } else { distance }
 }
 
 // A pitch that's further than this from the median is a slip, and isn't kept.
 const widest_kept = 300
 
-// The mean of the pitches that are kept, and how many those are.
+// The mean of the blocks that count, and how many of those are pitches.
 pub data Center { cents: Cents, kept: Size }
 
-// `counts[i]` is how many pitches are at `lowest + i` cents.
+// `counts[i]` is how many pitches are at `lowest + i` cents. `weights[i]` is how many blocks are,
+// with the withheld estimates too.
 pub type Tally {
   lowest: Cents,
   counts: List<Size>,
+  weights: List<Size>,
   pub readonly size: Size = 0,
-  added: ProofOnly<List<Int>> = proof_only([]),
-}
-  claim @size == @added.size
-  claim every pitch in @added {
-    -20_000 <= pitch <= 20_000 and 0 <= pitch - @lowest < @counts.size
+  blocks: Size = 0,
+  added: ProofOnly<List<Span>> = proof_only([]),
+} where weights.size == counts.size
+  claim @size == @added.size and @blocks == @added.sum(span => 1 + span.withheld)
+  claim every span in @added {
+    0 <= span.pitch - @lowest < @counts.size and 0 <= span.withheld_mean - @lowest < @counts.size
   }
-  claim every i, count in @counts { count == @added.count(pitch => pitch == @lowest + i) }
+  claim every i, count in @counts {
+    count == pitches_of(@added).count(pitch => pitch == @lowest + i)
+  }
+  claim every i, weight in @weights {
+    weight == blocks_between(@added, @lowest + i, @lowest + i + 1)
+  }
 
-pub spec fn Tally.pitches(self) -> [Int] { @added }
+pub spec fn Tally.spans(self) -> [Span] { @added }
 
 // Makes room for pitches at this many consecutive cents.
 pub fn Tally.new(width: Size) -> Tally {
-  claim result.pitches().size == 0
+  claim result.spans().size == 0
 
-  Tally { lowest: 0, counts: List.filled(width, 0) }
+  Tally { lowest: 0, counts: List.filled(width, 0), weights: List.filled(width, 0) }
 }
 
 // Forgets the pitches, and moves the room for them to start at `lowest`.
 pub fn Tally.restart(edit self, lowest: Cents) {
-  claim @pitches().size == 0
+  claim @spans().size == 0
 
   @lowest = lowest
   @counts.fill(0)
+  @weights.fill(0)
   @size = 0
+  @blocks = 0
   @added = proof_only([])
 }
 
-pub fn Tally.add(edit self, cents: Cents) {
-  claim @pitches() == (old self).pitches() + [cents]
-  claim never panics except [out_of_range, one_more]
+pub fn Tally.add(edit self, span: Span) {
+  claim @spans() == (old self).spans() + [span]
+  claim never panics except [out_of_range, increased]
 
-  if not 0 <= cents - @lowest < @counts.size { out_of_range() }
-  @size = one_more(@size)
-  @counts[cents - @lowest] += 1
-  @added = proof_only(@added + [cents])
+  at = span.pitch - @lowest
+  withheld_at = span.withheld_mean - @lowest
+  if not (0 <= at < @counts.size and 0 <= withheld_at < @counts.size) { out_of_range() }
+  @blocks = increased(increased(@blocks, 1), span.withheld)
+  @size += 1
+  @counts[at] += 1
+  @weights[at] += 1
+  @weights[withheld_at] += span.withheld
+  @added = proof_only(@added + [span])
 }
 
 // Only a faulty logarithm could get here, but the prover can't follow one.
 pub fn out_of_range() -> never { panic("a pitch's cents are outside the singer's range") }
 
-// Even with the shortest blocks, a count lasts for 200,000 years.
-pub fn one_more(count: Size) -> Size { Size.of(count + 1) else panic("a count is full") }
+// Even with the shortest blocks, a count of them lasts for 200,000 years.
+pub fn increased(count: Size, more: Size) -> Size {
+  Size.of(count + more) else panic("a count is full")
+}
 
-fn Tally.remove_oldest(edit self, cents: Cents) {
-  proved require @added.size > 0 and @added[0] == cents
+fn Tally.remove_oldest(edit self, span: Span) {
+  proved require @added.size > 0 and @added[0] == span
 
   claim @added == (old @added)[1..]
   claim never panics
 
-  @counts[cents - @lowest] -= 1
+  @blocks -= 1 + span.withheld
   @size -= 1
+  @counts[span.pitch - @lowest] -= 1
+  @weights[span.pitch - @lowest] -= 1
+  @weights[span.withheld_mean - @lowest] -= span.withheld
   @added = proof_only(@added[1..])
 }
 
 pub fn Tally.center(self) -> Center? {
   claim (result is none) == (@size == 0)
   claim if result is some(center) {
-    center.cents == center_of(@pitches()) and center.kept == kept_of(@pitches()).size
+    center.cents == center_of(@spans()) and center.kept == kept_of(@spans()).size
   }
 
   claim never panics
@@ -107,39 +162,41 @@ pub fn Tally.center(self) -> Center? {
   middle = @median_index()
   first = max(middle - widest_kept, 0)
   end = min(middle + widest_kept + 1, @counts.size)
-  var total: i128 = 0, kept: Size = 0
+  var total: i128 = 0, counted: Size = 0, kept: Size = 0
   proof none_between(@added, @lowest + first)
   for i in first..end {
-    invariant kept == between(@added, @lowest + first, @lowest + i).size
-    invariant total == between(@added, @lowest + first, @lowest + i).sum()
+    invariant kept == between(pitches_of(@added), @lowest + first, @lowest + i).size
+    invariant counted == blocks_between(@added, @lowest + first, @lowest + i)
+    invariant total == cents_between(@added, @lowest + first, @lowest + i)
 
     proof one_cent_wider(@added, @lowest + first, @lowest + i)
-    proof sum_is_bounded(@added, @lowest + first, @lowest + i + 1)
-    total += i128(@counts[i]) * (@lowest + i)
+    proof sums_are_bounded(@added, @lowest + first, @lowest + i + 1)
+    total += i128(@weights[i]) * (@lowest + i)
+    counted += @weights[i]
     kept += @counts[i]
   }
 
-  proof sum_is_bounded(@added, @lowest + first, @lowest + end)
+  proof sums_are_bounded(@added, @lowest + first, @lowest + end)
   proof kept_around(@added, @lowest + middle)
-  prove between(@added, @lowest + first, @lowest + end) == kept_of(@added)
-  Center { cents: rounded_mean(total, kept), kept }
+  proof same_between(@added, @lowest + first, @lowest + end, @lowest + middle)
+  Center { cents: rounded_mean(total, counted), kept }
 }
 
 // Of two middle pitches, this finds the lower.
 fn Tally.median_index(self) -> Size {
   require @size > 0
 
-  claim result < @counts.size and is_median(@added, @lowest + result)
+  claim result < @counts.size and is_median(pitches_of(@added), @lowest + result)
   claim never panics
   claim terminates
 
   var i = 0, passed = 0
   while 2 * (passed + @counts[i]) < @size {
     invariant 0 <= i < @counts.size and 2 * passed < @size
-    invariant passed == count_below(@added, @lowest + i)
+    invariant passed == count_below(pitches_of(@added), @lowest + i)
     decreases @counts.size - i
 
-    proof one_cent_higher(@added, @lowest + i)
+    proof one_cent_higher(pitches_of(@added), @lowest + i)
     passed += @counts[i]
     i += 1
   }
@@ -148,60 +205,62 @@ fn Tally.median_index(self) -> Size {
 }
 
 // Halves are rounded away from zero.
-fn rounded_mean(total: i128, count: Size) -> Cents {
+pub fn rounded_mean(total: i128, count: Size) -> Cents {
   require count > 0, -20_000 * i128(count) <= total <= 20_000 * i128(count)
 
   // The mean is within half a cent of the result, and on the side of zero if it's that far.
   claim -count <= 2 * (total - result * count) <= count
   claim if 2 * (total - result * count) == count { total < 0 }
   claim if 2 * (total - result * count) == -count { total > 0 }
+  claim result == mean_of(total, count)
 
   Int((2 * total + if total < 0 { -count } else { count }) / (2 * count))
 }
 
-// A tally of just the latest pitches. They're also in `ring`, where each new one goes at `next`.
-pub type Window { tally: Tally, ring: List<Cents>, next: Size } where next < ring.size
+// A tally of just the latest spans. They're also in `ring`, where each new one goes at `next`.
+pub type Window { tally: Tally, ring: List<Span>, next: Size } where next < ring.size
   claim @tally.size <= @ring.size
-  claim every i, pitch in @tally.added {
+  claim every i, span in @tally.added {
     at = @next - @tally.size + i
-    pitch == @ring[if at < 0 { at + @ring.size } else { at }]
+    span == @ring[if at < 0 { at + @ring.size } else { at }]
   }
 
-pub spec fn Window.pitches(self) -> [Int] { @tally.added }
+pub spec fn Window.spans(self) -> [Span] { @tally.added }
 pub spec fn Window.capacity(self) -> Int { @ring.size }
 
 pub fn Window.new(width: Size, capacity: Size) -> Window {
   require capacity > 0
 
-  claim result.pitches().size == 0 and result.capacity() == capacity
+  claim result.spans().size == 0 and result.capacity() == capacity
 
-  Window { tally: Tally.new(width), ring: List.filled(capacity, 0), next: 0 }
+  unused = Span { pitch: 0, withheld: 0, withheld_mean: 0 }
+  Window { tally: Tally.new(width), ring: List.filled(capacity, unused), next: 0 }
 }
 
 pub fn Window.restart(edit self, lowest: Cents) {
-  claim @pitches().size == 0 and @capacity() == (old self).capacity()
+  claim @spans().size == 0 and @capacity() == (old self).capacity()
 
   @tally.restart(lowest)
   @next = 0
 }
 
-// Adds a pitch, in place of the oldest one if the window is full.
-pub fn Window.add(edit self, cents: Cents) {
-  spec before = (old self).pitches()
+// Adds a span, in place of the oldest one if the window is full.
+pub fn Window.add(edit self, span: Span) {
+  spec before = (old self).spans()
 
-  claim @pitches() == (if before.size == @capacity() { before[1..] } else { before }) + [cents]
+  claim @spans() == (if before.size == @capacity() { before[1..] } else { before }) + [span]
   claim @capacity() == (old self).capacity()
-  claim never panics except [out_of_range, one_more]
+  claim never panics except [out_of_range, increased]
 
   if @tally.size == @ring.size { @tally.remove_oldest(@ring[@next]) }
-  @tally.add(cents)
-  @ring[@next] = cents
+  @tally.add(span)
+  @ring[@next] = span
   @next = if @next + 1 < @ring.size { @next + 1 } else { 0 }
 }
 
 pub fn Window.center(self) -> Center? {
-  claim (result is none) == (@pitches().size == 0)
-  claim if result is some(center) { center.cents == center_of(@pitches()) }
+  claim (result is none) == (@spans().size == 0)
+  claim if result is some(center) { center.cents == center_of(@spans()) }
 
   @tally.center()
 }

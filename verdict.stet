@@ -1,6 +1,7 @@
 // Sums up the blocks of one note, and gives the verdict on it.
 
-import ./tally { Cents, Tally, Window, center_of, kept_of, one_more, out_of_range }
+import ./gap { Gap, Sound, spans_in }
+import ./tally { Cents, Span, Tally, Window, center_of, increased, kept_of, out_of_range }
 
 // How many cents a center may be from the target, and still be in tune.
 pub type Tolerance = Int where 1 <= it <= 50
@@ -48,16 +49,18 @@ export fn Verdict.intonation(self) -> Intonation? {
 }
 
 // The rules' times, as counts of blocks.
-pub data Times { entry: Size, shortest: Size, second: Size } where second > 0
+pub data Times { pause: Size, entry: Size, shortest: Size, second: Size } where second > 0
 
 pub fn Times.of(sample_rate: Size, block_size: Size) -> Times {
   require sample_rate > 0, block_size > 0
 
+  claim is_fewest(result.pause, block_size, sample_rate, tenths: 1)
   claim is_fewest(result.entry, block_size, sample_rate, tenths: 2)
   claim is_fewest(result.shortest, block_size, sample_rate, tenths: 7)
   claim is_fewest(result.second, block_size, sample_rate, tenths: 10)
 
   Times {
+    pause: sample_rate.ceil_div(10 * block_size),
     entry: sample_rate.ceil_div(5 * block_size),
     shortest: (7 * sample_rate).ceil_div(10 * block_size),
     second: sample_rate.ceil_div(block_size),
@@ -69,16 +72,14 @@ pub spec fn is_fewest(blocks: Int, block_size: Int, sample_rate: Int, tenths: In
   10 * (blocks - 1) * block_size < tenths * sample_rate <= 10 * blocks * block_size
 }
 
-// What a block that isn't silent adds to a note.
-pub type Sound = unvoiced | settling | sung(Cents)
-
 // The rules, in terms of all of a note's sounds. The code keeps only a summary of those.
 pub spec fn is_verdict_on(sounds: [Sound], times: Times, tolerance: Int, verdict: Verdict) -> Bool {
   held = held_in(sounds, times)
-  if sounds.size == 0 { return verdict is :resting }
-  if sounds.size < times.shortest { return verdict is :too_short }
-  if 4 * kept_of(held).size < sounds.size {
-    is_mostly_unvoiced = 2 * sounds.count(sound => sound is :unvoiced) > sounds.size
+  sounding = sounds.count(sound => sound is not :silent)
+  if sounding == 0 { return verdict is :resting }
+  if sounding < times.shortest { return verdict is :too_short }
+  if 4 * kept_of(held).size < sounding {
+    is_mostly_unvoiced = 2 * sounds.count(sound => sound is :unvoiced) > sounding
     return if is_mostly_unvoiced { verdict is :no_pitch_in_range } else { verdict is :unclear }
   }
 
@@ -89,23 +90,15 @@ pub spec fn is_verdict_on(sounds: [Sound], times: Times, tolerance: Int, verdict
   if sung.center < 0 { verdict is :flat(_) } else { verdict is :sharp(_) }
 }
 
-pub spec fn is_drift_of(held: [Int], times: Times, drift: Int?) -> Bool {
+pub spec fn is_drift_of(held: [Span], times: Times, drift: Int?) -> Bool {
   if held.size < 2 * times.second { return drift is none }
   drift is some(cents)
     and cents == center_of(held[held.size - times.second..]) - center_of(held[..times.second])
 }
 
-pub spec fn held_in(sounds: [Sound], times: Times) -> [Int] {
-  pitches = pitches_in(sounds)
-  pitches[min(times.entry, pitches.size)..]
-}
-
-pub spec fn pitches_in(sounds: [Sound]) -> [Int] {
-  claim result.size == sounds.count(sound => sound is :sung(_))
-
-  last = sounds.last() else return []
-  earlier = pitches_in(sounds[..sounds.size - 1])
-  if last is :sung(cents) { earlier + [cents] } else { earlier }
+pub spec fn held_in(sounds: [Sound], times: Times) -> [Span] {
+  spans = spans_in(sounds, times.pause)
+  spans[min(times.entry, spans.size)..]
 }
 
 // All that a verdict needs to know of a note's blocks, however many there are.
@@ -113,28 +106,35 @@ pub type Summary {
   pub readonly times: Times,
   sounding: Size = 0,
   unvoiced: Size = 0,
+  gap: Gap,
   entry_pitches: Size = 0,
   held: Tally,
   first_second_center: Cents? = none,
   last_second: Window,
-  added: ProofOnly<List<Sound>> = proof_only([]),
 }
-  claim @sounding == @added.size and @unvoiced == @added.count(sound => sound is :unvoiced)
-  claim @entry_pitches == min(@times.entry, pitches_in(@added).size)
-  claim @held.pitches() == held_in(@added, @times)
-  claim if @held.pitches().size >= @times.second {
-    @first_second_center is some(cents) and cents == center_of(@held.pitches()[..@times.second])
+  claim @sounding == @gap.sounds().count(sound => sound is not :silent)
+  claim @unvoiced == @gap.sounds().count(sound => sound is :unvoiced)
+  claim @gap.pause == @times.pause
+  claim @entry_pitches == min(@times.entry, spans_in(@gap.sounds(), @times.pause).size)
+  claim @held.spans() == held_in(@gap.sounds(), @times)
+  claim if @held.spans().size >= @times.second {
+    @first_second_center is some(cents) and cents == center_of(@held.spans()[..@times.second])
   }
   claim @last_second.capacity() == @times.second
-  claim @last_second.pitches() == @held.pitches()[max(@held.pitches().size - @times.second, 0)..]
+  claim @last_second.spans() == @held.spans()[max(@held.spans().size - @times.second, 0)..]
 
-pub spec fn Summary.sounds(self) -> [Sound] { @added }
+pub spec fn Summary.sounds(self) -> [Sound] { @gap.sounds() }
 
 // Makes room for pitches at `width` consecutive cents.
 pub fn Summary.new(times: Times, width: Size) -> Summary {
   claim result.sounds().size == 0 and result.times == times
 
-  Summary { times, held: Tally.new(width), last_second: Window.new(width, times.second) }
+  Summary {
+    times,
+    gap: Gap.new(times.pause),
+    held: Tally.new(width),
+    last_second: Window.new(width, times.second),
+  }
 }
 
 // Forgets the note, and moves the room for pitches to start at `lowest`.
@@ -143,29 +143,28 @@ pub fn Summary.restart(edit self, lowest: Cents) {
 
   @sounding = 0
   @unvoiced = 0
+  @gap = Gap.new(@times.pause)
   @entry_pitches = 0
   @held.restart(lowest)
   @first_second_center = none
   @last_second.restart(lowest)
-  @added = proof_only([])
 }
 
 pub fn Summary.add(edit self, sound: Sound) {
   claim @sounds() == (old self).sounds() + [sound] and @times == old @times
-  claim never panics except [out_of_range, one_more]
+  claim never panics except [out_of_range, increased]
 
-  @sounding = one_more(@sounding)
-  @added = proof_only(@added + [sound])
-  match sound {
-    :unvoiced => @unvoiced += 1
-    :settling => {}
-    :sung(_) if @entry_pitches < @times.entry => @entry_pitches += 1
-    :sung(cents) => {
-      @held.add(cents)
-      @last_second.add(cents)
-      if @held.size == @times.second { @first_second_center = @held.center()?.cents }
-    }
+  if sound is not :silent { @sounding = increased(@sounding, 1) }
+  if sound is :unvoiced { @unvoiced += 1 }
+  span = @gap.add(sound) else return
+  if @entry_pitches < @times.entry {
+    @entry_pitches += 1
+    return
   }
+
+  @held.add(span)
+  @last_second.add(span)
+  if @held.size == @times.second { @first_second_center = @held.center()?.cents }
 }
 
 pub fn Summary.verdict(self, tolerance: Tolerance) -> Verdict {
@@ -195,7 +194,7 @@ fn Summary.clear_center(self) -> Cents? {
 }
 
 fn Summary.drift(self) -> Int? {
-  claim is_drift_of(@held.pitches(), @times, result)
+  claim is_drift_of(@held.spans(), @times, result)
 
   if @held.size < 2 * @times.second { return none }
   first = try @first_second_center
@@ -215,9 +214,12 @@ pub proof fn verdict_is_fair(
 
   spec held = held_in(sounds, times)
 
-  claim if held.all(cents => -tolerance <= cents <= tolerance) { verdict is :in_tune(_) }
-  claim if held.all(cents => cents < -tolerance) { verdict is :flat(_) | :wrong_note(_) }
-  claim if held.all(cents => cents > tolerance) { verdict is :sharp(_) | :wrong_note(_) }
+  claim if held.all(span => span.is_above(-tolerance - 1) and span.is_below(tolerance + 1)) {
+    verdict is :in_tune(_)
+  }
+
+  claim if held.all(span => span.is_below(-tolerance)) { verdict is :flat(_) | :wrong_note(_) }
+  claim if held.all(span => span.is_above(tolerance)) { verdict is :sharp(_) | :wrong_note(_) }
 
   tally.center_is_among(held, -tolerance)
   tally.center_is_among(held, tolerance)

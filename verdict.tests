@@ -1,8 +1,8 @@
 import ./model
 
 // A block lasts a tenth of a second here, so the entry is 2 pitches, and 7 blocks have to sound.
-fn new_summary() -> Summary {
-  var summary = Summary.new(Times.of(1000, 100), 3001)
+fn new_summary(sample_rate: Size = 1000) -> Summary {
+  var summary = Summary.new(Times.of(sample_rate, 100), 3001)
   summary.restart(-1500)
   summary
 }
@@ -14,20 +14,28 @@ fn verdict_on(sounds: [Sound]) -> Verdict {
 }
 
 fn sung(cents: Cents, blocks: Size) -> List<Sound> { List.filled(blocks, Sound.sung(cents)) }
-fn settling(blocks: Size) -> List<Sound> { List.filled(blocks, Sound.settling) }
+
+fn withheld(cents: Cents, blocks: Size) -> List<Sound> {
+  List.filled(blocks, Sound.settling(cents))
+}
+
+// These are too far from any pitch to count.
+fn settling(blocks: Size) -> List<Sound> { withheld(700, blocks) }
+
+fn silent(blocks: Size) -> List<Sound> { List.filled(blocks, Sound.silent) }
 fn unvoiced(blocks: Size) -> List<Sound> { List.filled(blocks, Sound.unvoiced) }
 fn at(center: Cents, drift: Int? = none) -> Intonation { Intonation { center, drift } }
 
 test "times are rounded up to whole blocks" {
-  expect Times.of(48_000, 642) == Times { entry: 15, shortest: 53, second: 75 }
-  expect Times.of(1000, 100) == Times { entry: 2, shortest: 7, second: 10 }
-  expect Times.of(1001, 100) == Times { entry: 3, shortest: 8, second: 11 }
+  expect Times.of(48_000, 642) == Times { pause: 8, entry: 15, shortest: 53, second: 75 }
+  expect Times.of(1000, 100) == Times { pause: 1, entry: 2, shortest: 7, second: 10 }
+  expect Times.of(1001, 100) == Times { pause: 2, entry: 3, shortest: 8, second: 11 }
 }
 
 test "any sound counts toward a note's length" {
-  expect verdict_on([]) == :resting
+  expect verdict_on(each([], silent(7))) == :resting
   expect verdict_on(unvoiced(1)) == :too_short
-  expect verdict_on(sung(0, 6)) == :too_short
+  expect verdict_on(sung(0, 6) + silent(each(0, 1))) == :too_short
   expect verdict_on(unvoiced(1) + settling(1) + sung(0, 5)) == :in_tune(at(0))
 }
 
@@ -65,22 +73,40 @@ test "each second of a drift has its own median" {
   expect verdict_on(sung(0, 20) + sung(-1200, 4)) == :in_tune(at(0, 0))
 }
 
+test "estimates that were withheld between pitches count toward the center and the drift" {
+  expect verdict_on(sung(-30, 6) + withheld(30, 5) + sung(-30, 1)) == :in_tune(at(0))
+  expect verdict_on(sung(0, 17) + withheld(-30, 5) + sung(0, 5)) == :in_tune(at(-6, -10))
+}
+
+test "those before the held pitches or after the last one don't count" {
+  expect verdict_on(withheld(90, 2) + sung(0, 1) + withheld(90, 2) + sung(0, 6) + withheld(90, 2))
+    == :in_tune(at(0))
+}
+
+test "withheld estimates don't make up for too few pitches" {
+  expect verdict_on(sung(0, 4) + withheld(0, 8) + sung(0, 1)) == :unclear
+}
+
 type Near = Int where -90 <= it <= 90
 type Far = Int where -1500 <= it <= 1500
 type Repeats = Int where 1 <= it <= 9
-type Step = near(Near) | far(Far) | unvoiced | settling | restart
+type Step = near(Near) | far(Far) | withheld(Near) | stray(Far) | unvoiced | silent | restart
 
 test "a summary agrees with the model after each block" (
   steps: List<(Step, Repeats)>,
   tolerance: Tolerance,
 ) {
-  var summary = new_summary(), sounds = List<Sound>()
+  // At the higher rate, a gap can miss a block without being a break.
+  sample_rate = each(1000, 1001)
+  var summary = new_summary(sample_rate), sounds = List<Sound>()
   for (step, repeats) in steps {
     sound: Sound = match step {
       :near(cents) => :sung(cents)
       :far(cents) => :sung(cents)
       :unvoiced => :unvoiced
-      :settling => :settling
+      :withheld(cents) => :settling(cents)
+      :stray(cents) => :settling(cents)
+      :silent => :silent
       :restart => {
         // Notes have to get long enough for a drift, so most of these are left out.
         if repeats == 1 {
@@ -95,7 +121,7 @@ test "a summary agrees with the model after each block" (
     for _ in 0..repeats {
       summary.add(sound)
       sounds.push(sound)
-      expect summary.verdict(tolerance) == model.verdict_on(sounds, 1000, 100, tolerance)
+      expect summary.verdict(tolerance) == model.verdict_on(sounds, sample_rate, 100, tolerance)
     }
   }
 }

@@ -41,7 +41,7 @@ proof fn only_quiet_notes_rest(samples: [i16], settings: Settings, target: Note)
 
   spec size = settings.min_block_size()
 
-  claim (progress_in(samples, settings, target).sounds.size == 0)
+  claim (progress_in(samples, settings, target).sounds.count(sound => sound is not :silent) == 0)
     == is_all_quiet(samples, size, settings.gate)
 
   if samples.size >= size {

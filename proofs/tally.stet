@@ -8,11 +8,14 @@ proof fn one_cent_higher(pitches: [Int], end: Int) {
 }
 
 // There's only one median, and it's one of the pitches.
-proof fn kept_around(pitches: [Int], median: Int) {
-  require is_median(pitches, median)
+proof fn kept_around(spans: [Span], median: Int) {
+  require is_median(pitches_of(spans), median)
 
-  claim kept_of(pitches) == between(pitches, median - 300, median + 301)
-  claim kept_of(pitches).size > 0
+  spec pitches = pitches_of(spans)
+
+  claim median_of(spans) == median
+  claim kept_of(spans) == between(pitches, median - 300, median + 301)
+  claim kept_of(spans).size > 0
 
   prove pitches.has(median)
   prove every other in pitches {
@@ -30,33 +33,61 @@ spec fn between(pitches: [Int], first: Int, end: Int) -> [Int] {
   pitches.filter(pitch => first <= pitch < end)
 }
 
-proof fn none_between(pitches: [Int], first: Int) { claim between(pitches, first, first).size == 0 }
+proof fn none_between(spans: [Span], first: Int) {
+  claim between(pitches_of(spans), first, first).size == 0
+  claim blocks_between(spans, first, first) == 0 and cents_between(spans, first, first) == 0
+}
 
-proof fn one_cent_wider(pitches: [Int], first: Int, end: Int) {
+proof fn one_cent_wider(spans: [Span], first: Int, end: Int) {
   require first <= end
 
+  spec pitches = pitches_of(spans)
   spec count = pitches.count(pitch => pitch == end)
+  spec weight = blocks_between(spans, end, end + 1)
 
   claim between(pitches, first, end + 1).size == between(pitches, first, end).size + count
-  claim between(pitches, first, end + 1).sum() == between(pitches, first, end).sum() + count * end
+  claim blocks_between(spans, first, end + 1) == blocks_between(spans, first, end) + weight
+  claim cents_between(spans, first, end + 1) == cents_between(spans, first, end) + weight * end
 }
 
-proof fn sum_is_bounded(pitches: [Int], first: Int, end: Int) {
-  require every pitch in pitches { -20_000 <= pitch <= 20_000 }
+proof fn sums_are_bounded(spans: [Span], first: Int, end: Int) {
+  spec blocks = blocks_between(spans, first, end)
 
-  spec part = between(pitches, first, end)
-
-  claim -20_000 * part.size <= part.sum() <= 20_000 * part.size
+  claim between(pitches_of(spans), first, end).size
+    <= blocks
+    <= spans.sum(span => 1 + span.withheld)
+  claim -20_000 * blocks <= cents_between(spans, first, end) <= 20_000 * blocks
 }
 
-// A center is never beyond all of its pitches.
-pub proof fn center_is_among(pitches: [Int], bound: Int) {
-  require kept_of(pitches).size > 0
+// It makes no difference that the room for pitches ends within 300 cents of their median.
+proof fn same_between(spans: [Span], first: Int, end: Int, median: Int) {
+  require every span in spans {
+    (first <= span.pitch < end) == (median - 300 <= span.pitch < median + 301)
+      and (first <= span.withheld_mean < end) == (median - 300 <= span.withheld_mean < median + 301)
+  }
 
-  claim if pitches.all(pitch => pitch >= bound) { center_of(pitches) >= bound }
-  claim if pitches.all(pitch => pitch <= bound) { center_of(pitches) <= bound }
+  spec pitches = pitches_of(spans)
 
-  spec kept = kept_of(pitches)
-  prove if pitches.all(pitch => pitch >= bound) { kept.sum() >= bound * kept.size }
-  prove if pitches.all(pitch => pitch <= bound) { kept.sum() <= bound * kept.size }
+  claim between(pitches, first, end) == between(pitches, median - 300, median + 301)
+  claim blocks_between(spans, first, end) == blocks_between(spans, median - 300, median + 301)
+  claim cents_between(spans, first, end) == cents_between(spans, median - 300, median + 301)
+}
+
+// A center is never beyond all that was heard.
+pub proof fn center_is_among(spans: [Span], bound: Int) {
+  require kept_of(spans).size > 0
+
+  claim if spans.all(span => span.is_above(bound - 1)) { center_of(spans) >= bound }
+  claim if spans.all(span => span.is_below(bound + 1)) { center_of(spans) <= bound }
+
+  sums_are_bounded(spans, median_of(spans) - 300, median_of(spans) + 301)
+  total_is_among(spans, median_of(spans) - 300, median_of(spans) + 301, bound)
+}
+
+proof fn total_is_among(spans: [Span], first: Int, end: Int, bound: Int) {
+  spec total = cents_between(spans, first, end)
+  spec blocks = blocks_between(spans, first, end)
+
+  claim if spans.all(span => span.is_above(bound - 1)) { total >= bound * blocks }
+  claim if spans.all(span => span.is_below(bound + 1)) { total <= bound * blocks }
 }

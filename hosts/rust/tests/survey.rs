@@ -311,11 +311,10 @@ fn verdicts_on_vibratos(harmonics: &[f64], seconds: f64) -> (u32, u32) {
     (unheard, skewed)
 }
 
-/// The one that's out, by 11 cents, is a bass's. Even his smallest blocks are sometimes in doubt.
 #[test]
 fn a_verdict_finds_a_vibratos_center() {
     assert_eq!(verdicts_on_vibratos(&OO, 2.0), (0, 0));
-    assert_eq!(verdicts_on_vibratos(&AH, 2.0), (0, 1));
+    assert_eq!(verdicts_on_vibratos(&AH, 2.0), (0, 0));
 }
 
 /// It holds only two or three cycles, so the part of one that's left over doesn't even out.
