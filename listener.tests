@@ -10,8 +10,13 @@ const a4 = 69
 
 // Returns a tone whose cents from A4 are given for each sample.
 fn gliding(size: Size, cents_at: fn(Int) -> F64, amplitude: F64 = 3800.0) -> List<i16> {
+  swelling(size, cents_at, _ => amplitude)
+}
+
+fn swelling(size: Size, cents_at: fn(Int) -> F64, amplitude_at: fn(Int) -> F64) -> List<i16> {
   var samples = List<i16>(), phase = 0.0
   for i in 0..size {
+    amplitude = amplitude_at(i)
     sample = amplitude * phase.sin() + amplitude / 2.0 * (2.0 * phase).sin()
     samples.push(i16(sample.round().to_int() else panic("too loud")))
     phase += tau * detuned(440.0, cents_at(i)) / 48_000.0
@@ -46,8 +51,9 @@ fn listening() -> Listener {
   listener
 }
 
-fn verdict_on(samples: [i16]) -> Verdict {
-  var listener = listening()
+fn verdict_on(samples: [i16], target: Int = a4, gate: Level = alto.gate) -> Verdict {
+  var listener = Listener.new(Settings { ..alto, gate })
+  listener.start_note(target)
   listener.hear(samples)
   listener.verdict()
 }
@@ -92,6 +98,34 @@ test "a sag shows as a drift, however the note is split and whenever it's asked 
   }
 
   expect listener.verdict() == :flat(at(-17, -30))
+}
+
+fn wave(hz: F64, sample: Int) -> F64 { (tau * hz * F64(sample) / 48_000.0).sin() }
+
+// Its loudness swings with its pitch.
+fn soft_vibrato(hz: F64) -> List<i16> {
+  swelling(4 * second, i => 100.0 * wave(hz, i), i => 570.0 * (1.0 + 0.25 * wave(hz, i)))
+}
+
+test "a vibrato that dips under the gate isn't called out of tune" {
+  (hz, gate) = each((5.5, 350), (4.5, 352))
+  expect verdict_on(soft_vibrato(hz), gate: gate) is :in_tune(_) | :unclear
+}
+
+test "one that seldom does is still in tune" {
+  expect verdict_on(soft_vibrato(5.5), gate: 332) is :in_tune(_)
+}
+
+test "a vibrato that just crosses an end of the range isn't called out of tune" {
+  (target, cents) = each((77, 128.0), (52, 54.0))
+  samples = gliding(4 * second, i => 100.0 * F64(target - a4) + cents * wave(5.5, i))
+  expect verdict_on(samples, target) is :in_tune(_) | :unclear
+}
+
+test "a steady note with a few short breaks keeps its center" {
+  var samples = tone(-24, 4 * second)
+  for start in [second, 2 * second, 3 * second] { samples[start..start + 4800].fill(0) }
+  expect verdict_on(samples) == :flat(at(-24, 0))
 }
 
 test "a singer with no center gets a reason" {
