@@ -9,7 +9,7 @@
 3. A block that's below the gate is reported as silent, never as a pitch.
 4. Analysing a block never allocates, frees or panics, so it can't interrupt the audio.
 5. A breathy or quiet onset isn't reported an octave out: no pitch is reported until the estimate has settled, or while its octave is in doubt. README.md gives the limits of that.
-6. A flat singer is shown as flat, by the right number of cents, once any breath has cleared. A rough voice whose octave is in doubt may get no pitch. A vibrato averages to its center, within the limits that README.md gives.
+6. A flat singer is shown as flat, by the right number of cents, once any breath has cleared. A rough voice whose octave is in doubt may get no pitch. A vibrato is judged by its whole swing or gets no center, whatever interrupts it, within the limits that README.md gives.
 7. A block with a bad size or target note is refused, and changes nothing. So is a note with a bad target, a gate that isn't from 0 to 32,768, and passing samples or asking for a verdict or a level before any note.
 8. A verdict depends only on the settings, tolerance, target and samples of its note, however they were split and whenever it was asked for before.
 9. Starting a note, passing samples, setting the gate and asking for a verdict or a level never allocate or free memory, however long the note.
@@ -25,14 +25,15 @@
 - The first 0.2 seconds of a note's pitches are its entry, and the rest are held. Those within 300 cents of their median, the lower of two middle ones, are kept.
 - A pitch's gap is the blocks since the last pitch, and is part of the entry or held as that pitch is. A `settling` block there has a withheld estimate if that's within 300 cents of the last pitch, and the gap misses any other block, even a silent one.
 - A gap that misses a tenth of a second in all is a break, and its estimates are left out. Those of any other gap each count as their mean, if that's within 300 cents of the median.
-- The center is the mean of the blocks that count, which are those estimates and the kept pitches.
+- The center is the mean of the blocks that count, which are those estimates and the kept pitches. The swing is the mean distance of the kept pitches from it.
 - A block sounds unless it's silent, and the verdict is the first of these that applies.
   1. Resting: no block sounds.
   2. Too short: under 0.7 seconds of blocks sound.
   3. The kept pitches number under a quarter of the sounding blocks: no pitch in range if over half of those blocks are unvoiced, and otherwise unclear.
-  4. Wrong note: the center is over 75 cents from the target.
-  5. Flat or sharp: it's beyond the tolerance.
-  6. In tune.
+  4. Unclear: the blocks that the held pitches' gaps miss, times the swing, are over 4 cents for each block that counts. A break misses a tenth of a second, however long it is.
+  5. Wrong note: the center is over 75 cents from the target.
+  6. Flat or sharp: it's beyond the tolerance.
+  7. In tune.
 - The last three give the center. With at least twice one second of held pitches they also give the drift, which is the center of the last second of those less that of the first, each with its own gaps and median. Blocks with no pitch don't count toward those seconds.
 - A section's center is the median of its singers' centers, including those of wrong notes. Of two middle ones it's the one nearer zero, or the lower in a tie. With no centers, there's none.
 - A section lists each singer who has a center, flattest first, with their cents from its center. Ties keep their order. A singer's place in the input counts from 0, and counts those who have no center too.

@@ -38,16 +38,18 @@ pub spec fn gap_after(sounds: [Sound]) -> Heard {
   Heard { ..gap, missed: gap.missed + 1 }
 }
 
-// A listener would panic before it used either 0.
+// A listener would panic before it used any of these defaults.
 pub spec fn span_of(gap: Heard, pitch: Cents, pause: Size) -> Span {
+  missed = Size.of(min(gap.missed, pause)) else 0
   if gap.missed >= pause or gap.withheld.size == 0 {
-    return Span { pitch, withheld: 0, withheld_mean: pitch }
+    return Span { pitch, withheld: 0, withheld_mean: pitch, missed }
   }
 
   Span {
     pitch,
     withheld: Size.of(gap.withheld.size) else 0,
     withheld_mean: Cents.of(mean_of(gap.withheld.sum(), gap.withheld.size)) else 0,
+    missed,
   }
 }
 
@@ -62,7 +64,8 @@ pub type Gap {
   last_pitch: Cents? = none,
   withheld: Size = 0,
   withheld_total: i128 = 0,
-  // This stops at `pause`.
+  // This stops at `pause`. That's about half of a vibrato's cycle, and whole cycles even out, so a
+  // longer break can't skew a center any more.
   missed: Size = 0,
   added: ProofOnly<List<Sound>> = proof_only([]),
 }
@@ -115,8 +118,13 @@ fn Gap.span_to(self, pitch: Cents) -> Span {
   claim result == span_of(gap_after(@added), pitch, @pause)
 
   if @missed == @pause or @withheld == 0 {
-    return Span { pitch, withheld: 0, withheld_mean: pitch }
+    return Span { pitch, withheld: 0, withheld_mean: pitch, missed: @missed }
   }
 
-  Span { pitch, withheld: @withheld, withheld_mean: rounded_mean(@withheld_total, @withheld) }
+  Span {
+    pitch,
+    withheld: @withheld,
+    withheld_mean: rounded_mean(@withheld_total, @withheld),
+    missed: @missed,
+  }
 }

@@ -19,9 +19,9 @@ pub fn spans_in(sounds: [Sound], pause: Int) -> List<Span> {
     missed = end - start - near.size
     spans.push(
       if missed >= pause or near.is_empty() {
-        Span { pitch, withheld: 0, withheld_mean: pitch }
+        Span { pitch, withheld: 0, withheld_mean: pitch, missed: min(missed, pause) }
       } else {
-        Span { pitch, withheld: near.size, withheld_mean: mean_of(near) }
+        Span { pitch, withheld: near.size, withheld_mean: mean_of(near), missed }
       }
     )
 
@@ -50,6 +50,11 @@ pub fn counted_in(spans: [Span]) -> List<Int> {
 
 pub fn center_of(spans: [Span]) -> Int { mean_of(counted_in(spans)) }
 
+pub fn swing_of(spans: [Span]) -> Int {
+  center = center_of(spans)
+  mean_of(kept_of(spans).map(pitch => (pitch - center).abs()))
+}
+
 fn mean_of(cents: [Int]) -> Int {
   (F64(cents.sum()) / F64(cents.size)).round().to_int() else panic("there are no pitches")
 }
@@ -67,6 +72,8 @@ pub fn verdict_on(sounds: [Sound], sample_rate: Int, block_size: Int, tolerance:
     unvoiced = sounds.count(sound => sound is :unvoiced)
     return if F64(unvoiced) > F64(sounding) / 2.0 { :no_pitch_in_range } else { :unclear }
   }
+
+  if held.sum(span => span.missed) * swing_of(held) > 4 * counted_in(held).size { return :unclear }
 
   drift: Int? = if held.size >= 2 * second {
     center_of(held.last_items(second)) - center_of(held.first_items(second))

@@ -5,9 +5,17 @@ part proofs/tally
 // Whole cents above a target. No settings can put a pitch as much as 19,000 from one.
 pub type Cents = Int where -20_000 <= it <= 20_000
 
-// A pitch, and the estimates that were withheld in the gap before it. Each of those counts as their
-// mean, so that a gap of any length takes the same room. With none, that mean is the pitch.
-pub data Span { pitch: Cents, withheld: Size, withheld_mean: Cents }
+// A pitch, and the gap before it.
+pub data Span {
+  pitch: Cents,
+  // Each of the gap's withheld estimates counts as their mean, so that a gap of any length takes
+  // the same room. With none, that mean is the pitch.
+  withheld: Size,
+  withheld_mean: Cents,
+  // How many of the gap's blocks have no estimate to go by. A break's are only counted up to a
+  // pause.
+  missed: Size = 0,
+}
 
 pub spec fn Span.is_above(self, cents: Int) -> Bool { @pitch > cents and @withheld_mean > cents }
 pub spec fn Span.is_below(self, cents: Int) -> Bool { @pitch < cents and @withheld_mean < cents }
@@ -43,6 +51,17 @@ pub spec fn center_of(spans: [Span]) -> Int {
   mean_of(cents_between(spans, median_of(spans) - 300, median_of(spans) + 301), counted_in(spans))
 }
 
+// How far the kept pitches are from the center, on average.
+pub spec fn swing_of(spans: [Span]) -> Int {
+  mean_of(distance_of(kept_of(spans), center_of(spans)), kept_of(spans).size)
+}
+
+pub spec fn distance_of(pitches: [Int], center: Int) -> Int {
+  pitches.sum(pitch => (pitch - center).abs())
+}
+
+pub spec fn missed_in(spans: [Span]) -> Int { spans.sum(span => span.missed) }
+
 pub spec fn blocks_between(spans: [Span], first: Int, end: Int) -> Int {
   spans.sum(span => {
     (if first <= span.pitch < end { 1 } else { 0 })
@@ -67,8 +86,25 @@ pub spec fn mean_of(total: Int, count: Int) -> Int {
 // A pitch that's further than this from the median is a slip, and isn't kept.
 const widest_kept = 300
 
-// The mean of the blocks that count, and how many of those are pitches.
-pub data Center { cents: Cents, kept: Size }
+pub data Center {
+  // The mean of the blocks that count.
+  cents: Cents,
+  // How many blocks count, and how many of those are pitches.
+  counted: Size,
+  kept: Size,
+  // How far those pitches are from the mean, on average.
+  swing: Cents,
+  // How many blocks the gaps missed.
+  missed: Size,
+}
+
+pub spec fn Center.is_of(self, spans: [Span]) -> Bool {
+  @cents == center_of(spans)
+    and @counted == counted_in(spans)
+    and @kept == kept_of(spans).size
+    and @swing == swing_of(spans)
+    and @missed == missed_in(spans)
+}
 
 // `counts[i]` is how many pitches are at `lowest + i` cents. `weights[i]` is how many blocks are,
 // with the withheld estimates too.
@@ -78,9 +114,11 @@ pub type Tally {
   weights: List<Size>,
   pub readonly size: Size = 0,
   blocks: Size = 0,
+  missed: Size = 0,
   added: ProofOnly<List<Span>> = proof_only([]),
 } where weights.size == counts.size
   claim @size == @added.size and @blocks == @added.sum(span => 1 + span.withheld)
+  claim @missed == missed_in(@added)
   claim every span in @added {
     0 <= span.pitch - @lowest < @counts.size and 0 <= span.withheld_mean - @lowest < @counts.size
   }
@@ -109,6 +147,7 @@ pub fn Tally.restart(edit self, lowest: Cents) {
   @weights.fill(0)
   @size = 0
   @blocks = 0
+  @missed = 0
   @added = proof_only([])
 }
 
@@ -120,6 +159,7 @@ pub fn Tally.add(edit self, span: Span) {
   withheld_at = span.withheld_mean - @lowest
   if not (0 <= at < @counts.size and 0 <= withheld_at < @counts.size) { out_of_range() }
   @blocks = increased(increased(@blocks, 1), span.withheld)
+  @missed = increased(@missed, span.missed)
   @size += 1
   @counts[at] += 1
   @weights[at] += 1
@@ -142,6 +182,7 @@ fn Tally.remove_oldest(edit self, span: Span) {
   claim never panics
 
   @blocks -= 1 + span.withheld
+  @missed -= span.missed
   @size -= 1
   @counts[span.pitch - @lowest] -= 1
   @weights[span.pitch - @lowest] -= 1
@@ -151,10 +192,7 @@ fn Tally.remove_oldest(edit self, span: Span) {
 
 pub fn Tally.center(self) -> Center? {
   claim (result is none) == (@size == 0)
-  claim if result is some(center) {
-    center.cents == center_of(@spans()) and center.kept == kept_of(@spans()).size
-  }
-
+  claim if result is some(center) { center.is_of(@spans()) }
   claim never panics
   claim terminates
 
@@ -179,7 +217,35 @@ pub fn Tally.center(self) -> Center? {
   proof sums_are_bounded(@added, @lowest + first, @lowest + end)
   proof kept_around(@added, @lowest + middle)
   proof same_between(@added, @lowest + first, @lowest + end, @lowest + middle)
-  Center { cents: rounded_mean(total, counted), kept }
+  cents = rounded_mean(total, counted)
+  swing = rounded_mean(@distance_from(cents, first, end), kept)
+  Center { cents, counted, kept, swing, missed: @missed }
+}
+
+// Adds up how far from `center` the pitches are, of those whose index is from `first` to `end`.
+fn Tally.distance_from(self, center: Cents, first: Size, end: Size) -> i128 {
+  proved require first <= end <= @counts.size and end - first <= 601
+  proved require @lowest + first <= center <= @lowest + end
+
+  spec pitches = between(pitches_of(@added), @lowest + first, @lowest + end)
+
+  claim result == distance_of(pitches, center) and 0 <= result <= 601 * pitches.size
+  claim never panics
+  claim terminates
+
+  var distance: i128 = 0
+  proof none_between(@added, @lowest + first)
+  for i in first..end {
+    spec so_far = between(pitches_of(@added), @lowest + first, @lowest + i)
+
+    invariant distance == distance_of(so_far, center) and 0 <= distance <= 601 * so_far.size
+
+    proof one_cent_wider(@added, @lowest + first, @lowest + i)
+    proof one_cent_further(pitches_of(@added), @lowest + first, @lowest + i, center)
+    distance += i128(@counts[i]) * (@lowest + i - center).abs()
+  }
+
+  distance
 }
 
 // Of two middle pitches, this finds the lower.

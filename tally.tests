@@ -2,13 +2,18 @@ import ./model
 
 type Pitch = Int where -400 <= it <= 400
 
-type Withheld = Int where 0 <= it <= 5
-type Drawn = (Pitch, Withheld, Pitch)
+type Blocks = Int where 0 <= it <= 5
+type Drawn = (Pitch, Blocks, Pitch, Blocks)
 
 fn alone(pitch: Cents) -> Span { Span { pitch, withheld: 0, withheld_mean: pitch } }
 
 fn spans_of(drawn: [Drawn]) -> List<Span> {
-  drawn.map(((pitch, withheld, withheld_mean)) => Span { pitch, withheld, withheld_mean })
+  drawn.map(((pitch, withheld, withheld_mean, missed)) => Span {
+    pitch,
+    withheld,
+    withheld_mean,
+    missed,
+  })
 }
 
 fn tallied(spans: [Span]) -> Center? {
@@ -18,32 +23,43 @@ fn tallied(spans: [Span]) -> Center? {
   tally.center()
 }
 
-fn center_of(pitches: [Int]) -> Center? { tallied(pitches.map(pitch => alone(pitch))) }
+fn center_and_kept(pitches: [Int]) -> (Int, Int)? {
+  center = try tallied(pitches.map(pitch => alone(pitch)))
+  (center.cents, center.kept)
+}
 
 fn modeled(spans: [Span]) -> Center? {
   if spans.is_empty() { return none }
-  Center { cents: model.center_of(spans), kept: model.kept_of(spans).size }
+  Center {
+    cents: model.center_of(spans),
+    counted: model.counted_in(spans).size,
+    kept: model.kept_of(spans).size,
+    swing: model.swing_of(spans),
+    missed: spans.sum(span => span.missed),
+  }
 }
 
 test "a mean's halves are rounded away from zero" {
   (pitches, cents) = each(([0, 1], 1), ([-1, 0], -1), ([10, 11], 11), ([-11, -10], -11))
-  expect center_of(pitches) == Center { cents, kept: 2 }
-  expect center_of([-1, 0, 0]) == Center { cents: 0, kept: 3 }
+  expect center_and_kept(pitches) == (cents, 2)
+  expect center_and_kept([-1, 0, 0]) == (0, 3)
 }
 
 test "a pitch is kept at 300 cents from the median, and not at 301" {
-  expect center_of([0, 0, 300, -301]) == Center { cents: 100, kept: 3 }
-  expect center_of([0, 0, -300, 301]) == Center { cents: -100, kept: 3 }
+  expect center_and_kept([0, 0, 300, -301]) == (100, 3)
+  expect center_and_kept([0, 0, -300, 301]) == (-100, 3)
 }
 
 test "of two middle pitches, the median is the lower" {
-  expect center_of([400, -400]) == Center { cents: -400, kept: 1 }
-  expect center_of([400, -400, 400]) == Center { cents: 400, kept: 2 }
+  expect center_and_kept([400, -400]) == (-400, 1)
+  expect center_and_kept([400, -400, 400]) == (400, 2)
 }
 
 test "withheld estimates count toward the mean, but not toward the median or the kept pitches" {
-  expect tallied(spans_of([(0, 3, 300)])) == Center { cents: 225, kept: 1 }
-  expect tallied(spans_of([(0, 3, 301)])) == Center { cents: 0, kept: 1 }
+  expect tallied(spans_of([(0, 3, 300, 2)]))
+    == Center { cents: 225, counted: 4, kept: 1, swing: 225, missed: 2 }
+  expect tallied(spans_of([(0, 3, 301, 2)]))
+    == Center { cents: 0, counted: 1, kept: 1, swing: 0, missed: 2 }
 }
 
 test "a tally agrees with a sorted list" (drawn: List<Drawn>) {
@@ -58,7 +74,10 @@ test "a window has just its latest spans, and none from before a restart" (
   capacity = each(1, 2, 5)
   var window = Window.new(801, capacity)
   window.restart(600)
-  for pitch in earlier { window.add(Span { ..alone(pitch + 1000), withheld: 1 }) }
+  for pitch in earlier {
+    window.add(Span { ..alone(pitch + 1000), withheld: 1, missed: 1 })
+  }
+
   window.restart(-400)
   expect window.center() is none
   for i, span in spans {

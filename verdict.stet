@@ -1,13 +1,19 @@
 // Sums up the blocks of one note, and gives the verdict on it.
 
 import ./gap { Gap, Sound, spans_in }
-import ./tally { Cents, Span, Tally, Window, center_of, increased, kept_of, out_of_range }
+import ./tally { Center, Cents, Span, Tally, Window, center_of, increased, kept_of, out_of_range }
 
 // How many cents a center may be from the target, and still be in tune.
 pub type Tolerance = Int where 1 <= it <= 50
 
 // Beyond this many cents, a singer isn't flat or sharp but on another note.
 const wrong_note_cents = 75
+
+// What a note missed may all have been at one end of its swing. It has no center if that could have
+// moved it by over this many cents, reckoned by the mean distance of its pitches. A vibrato's end
+// is about half as far again, and the rest of 10 cents is left for the part of a cycle that's left
+// over.
+const largest_skew = 4
 
 pub data Intonation {
   // How far the held note is above the target. It's negative if the singer is flat.
@@ -25,7 +31,7 @@ pub type Verdict =
   | too_short
   // Too little of the sound has a steady pitch, and most of it has none in the singer's range.
   | no_pitch_in_range
-  // Too little of the sound has a steady pitch.
+  // Too little of the sound has a steady pitch, or too much of its swing was missed.
   | unclear
   // The center is over 75 cents from the target.
   | wrong_note(Intonation)
@@ -83,11 +89,16 @@ pub spec fn is_verdict_on(sounds: [Sound], times: Times, tolerance: Int, verdict
     return if is_mostly_unvoiced { verdict is :no_pitch_in_range } else { verdict is :unclear }
   }
 
+  if misses_its_swing(held) { return verdict is :unclear }
   sung = verdict.intonation() else return false
   if sung.center != center_of(held) or not is_drift_of(held, times, sung.drift) { return false }
   if not -75 <= sung.center <= 75 { return verdict is :wrong_note(_) }
   if -tolerance <= sung.center <= tolerance { return verdict is :in_tune(_) }
   if sung.center < 0 { verdict is :flat(_) } else { verdict is :sharp(_) }
+}
+
+pub spec fn misses_its_swing(held: [Span]) -> Bool {
+  tally.missed_in(held) * tally.swing_of(held) > 4 * tally.counted_in(held)
 }
 
 pub spec fn is_drift_of(held: [Span], times: Times, drift: Int?) -> Bool {
@@ -181,16 +192,18 @@ pub fn Summary.verdict(self, tolerance: Tolerance) -> Verdict {
   center = @clear_center()
     else return if 2 * @unvoiced > @sounding { :no_pitch_in_range } else { :unclear }
 
-  sung = Intonation { center, drift: @drift() }
-  if center.abs() > wrong_note_cents { return :wrong_note(sung) }
-  if center < -tolerance { return :flat(sung) }
-  if center > tolerance { :sharp(sung) } else { :in_tune(sung) }
+  if i128(center.missed) * center.swing > largest_skew * center.counted { return :unclear }
+
+  sung = Intonation { center: center.cents, drift: @drift() }
+  if sung.center.abs() > wrong_note_cents { return :wrong_note(sung) }
+  if sung.center < -tolerance { return :flat(sung) }
+  if sung.center > tolerance { :sharp(sung) } else { :in_tune(sung) }
 }
 
 // Returns none if the kept pitches number under a quarter of the sounding blocks.
-fn Summary.clear_center(self) -> Cents? {
+fn Summary.clear_center(self) -> Center? {
   center = try @held.center()
-  if 4 * center.kept < @sounding { none } else { center.cents }
+  if 4 * center.kept < @sounding { none } else { center }
 }
 
 fn Summary.drift(self) -> Int? {

@@ -87,6 +87,17 @@ test "withheld estimates don't make up for too few pitches" {
   expect verdict_on(sung(0, 4) + withheld(0, 8) + sung(0, 1)) == :unclear
 }
 
+test "a note is unclear if its swing, times the share that it missed, is over 4 cents" {
+  missed = each(silent(1), unvoiced(1), settling(1), silent(50))
+  expect verdict_on(sung(40, 7) + missed + sung(-40, 5)) == :in_tune(at(0))
+  expect verdict_on(sung(41, 7) + missed + sung(-41, 5)) == :unclear
+}
+
+test "what's missed before the held pitches or after the last one doesn't count" {
+  expect verdict_on(unvoiced(2) + sung(0, 1) + silent(2) + sung(90, 4) + sung(-90, 3) + unvoiced(2))
+    == :in_tune(at(0))
+}
+
 type Near = Int where -90 <= it <= 90
 type Far = Int where -1500 <= it <= 1500
 type Repeats = Int where 1 <= it <= 9

@@ -50,12 +50,22 @@ proof fn one_cent_wider(spans: [Span], first: Int, end: Int) {
   claim cents_between(spans, first, end + 1) == cents_between(spans, first, end) + weight * end
 }
 
+proof fn one_cent_further(pitches: [Int], first: Int, end: Int, center: Int) {
+  require first <= end
+
+  spec count = pitches.count(pitch => pitch == end)
+
+  claim distance_of(between(pitches, first, end + 1), center)
+    == distance_of(between(pitches, first, end), center) + count * (end - center).abs()
+}
+
 proof fn sums_are_bounded(spans: [Span], first: Int, end: Int) {
   spec blocks = blocks_between(spans, first, end)
 
   claim between(pitches_of(spans), first, end).size
     <= blocks
     <= spans.sum(span => 1 + span.withheld)
+  claim first * blocks <= cents_between(spans, first, end) <= end * blocks
   claim -20_000 * blocks <= cents_between(spans, first, end) <= 20_000 * blocks
 }
 
