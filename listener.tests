@@ -128,6 +128,31 @@ test "a steady note with a few short breaks keeps its center" {
   expect verdict_on(samples) == :flat(at(-24, 0))
 }
 
+test "moving to the next note a moment early doesn't hide a flat one" {
+  expect verdict_on(gliding(72_000, i => if i < 64_800 { -24.0 } else { 176.0 })) == :flat(at(-24))
+}
+
+// It's in tune for this many samples, and then falls by 300 cents over 0.2 seconds.
+fn falling_away(size: Size) -> List<i16> {
+  gliding(size + 9600, i => min(-300.0 * F64(i - size) / 9600.0, 0.0))
+}
+
+test "falling away doesn't make a note flat, or give it a drift" {
+  expect verdict_on(falling_away(110_400)) == :in_tune(at(0))
+  expect verdict_on(falling_away(182_400)) == :in_tune(at(0, 0))
+}
+
+test "a note has an ending once it has a second of held pitches" {
+  samples = gliding(98 * 642, i => if i < 83 * 642 { 0.0 } else { 100.0 })
+  expect verdict_on(samples[..97 * 642]) == :sharp(at(19))
+  expect verdict_on(samples) == :in_tune(at(0))
+}
+
+test "a drift needs two seconds besides the ending" {
+  expect verdict_on(tone(-24, 187 * 642)) == :flat(at(-24))
+  expect verdict_on(tone(-24, 188 * 642)) == :flat(at(-24, 0))
+}
+
 test "a singer with no center gets a reason" {
   expect verdict_on([]) == :resting
   expect verdict_on(zeros(second)) == :resting
