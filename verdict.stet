@@ -55,19 +55,22 @@ export fn Verdict.intonation(self) -> Intonation? {
 }
 
 // The rules' times, as counts of blocks.
-pub data Times { pause: Size, entry: Size, shortest: Size, second: Size } where second > 0
+pub data Times { pause: Size, entry: Size, ending: Size, shortest: Size, second: Size }
+  where second > 0
 
 pub fn Times.of(sample_rate: Size, block_size: Size) -> Times {
   require sample_rate > 0, block_size > 0
 
   claim is_fewest(result.pause, block_size, sample_rate, tenths: 1)
   claim is_fewest(result.entry, block_size, sample_rate, tenths: 2)
+  claim is_fewest(result.ending, block_size, sample_rate, tenths: 2)
   claim is_fewest(result.shortest, block_size, sample_rate, tenths: 7)
   claim is_fewest(result.second, block_size, sample_rate, tenths: 10)
 
   Times {
     pause: sample_rate.ceil_div(10 * block_size),
     entry: sample_rate.ceil_div(5 * block_size),
+    ending: sample_rate.ceil_div(5 * block_size),
     shortest: (7 * sample_rate).ceil_div(10 * block_size),
     second: sample_rate.ceil_div(block_size),
   }
@@ -238,4 +241,26 @@ pub proof fn verdict_is_fair(
   tally.center_is_among(held, tolerance)
   tally.center_is_among(held, -tolerance - 1)
   tally.center_is_among(held, tolerance + 1)
+}
+
+// Two notes that differ only in their endings never get different centers or drifts. An ending has
+// any pitches at all, with any other blocks before, between and after them.
+pub proof fn ending_never_counts(
+  body: [Sound],
+  ending: [Sound],
+  other_ending: [Sound],
+  times: Times,
+  tolerance: Tolerance,
+  verdict: Verdict,
+  other_verdict: Verdict,
+) {
+  require ending.count(sound => sound is :sung(_)) == times.ending
+  require other_ending.count(sound => sound is :sung(_)) == times.ending
+  require (body + ending).count(sound => sound is :sung(_)) >= times.entry + times.second
+  require is_verdict_on(body + ending, times, tolerance, verdict)
+  require is_verdict_on(body + other_ending, times, tolerance, other_verdict)
+
+  claim if verdict.intonation() is some(one) and other_verdict.intonation() is some(other) {
+    one == other
+  }
 }
