@@ -1,7 +1,7 @@
 # Notes
 
 ## Open questions
-- **Should a new gate apply to the rest of a note that's under way?** The ticket says that a listener goes by it "from then on". But the note would then have two gates, and its verdict would depend on when the app made the call, which rule 8 forbids. Its earlier blocks aren't kept, so they can't be judged again. We kept rule 8: a note that already has a whole block keeps its gate, and the new one applies from the next note. If you want it to apply at once, rule 8 has to allow that.
+- **Do an ending's pitches count toward the quarter of the sound that has to be kept?** The ticket says that the ending is no longer held, and that the center and the drift go by the rest. It doesn't mention the quarter. We still count them there, whatever their cents, since otherwise its in-tune alto with target 65 and breath 15 dB fainter would be unclear.
 
 ## Rules that must always hold
 1. The difference function that the running update builds is exactly the one summed sample by sample.
@@ -16,20 +16,22 @@
 10. A singer with too little clear pitch is never given a center, and never moves the section's.
 11. Sung again with a gate of one more than its level, a note is resting. With a gate at its level it isn't, if it has a whole block.
 12. Asking for the level changes nothing.
+13. The pitches of a note's ending never move its center or its drift.
 
 ## Other rules
 ### Verdicts
 - A listener's tolerance is from 1 to 50 whole cents, and 10 by default. Starting a note forgets the last one, even if the target is the same.
 - A note is cut into blocks of the smallest size, and each is reported as a new tracker for that note would report it. A part of a block waits for more.
 - A verdict's times are counts of blocks, rounded up. Each pitch, estimate and mean is rounded to whole cents, with halves away from zero.
-- The first 0.2 seconds of a note's pitches are its entry, and the rest are held. Those within 300 cents of their median, the lower of two middle ones, are kept.
-- A pitch's gap is the blocks since the last pitch, and is part of the entry or held as that pitch is. A `settling` block there has a withheld estimate if that's within 300 cents of the last pitch, and the gap misses any other block, even a silent one.
+- The first 0.2 seconds of a note's pitches are its entry, and the rest are held. But once there's a second of those, the latest 0.2 seconds of them are its ending, and aren't held unless more follow.
+- The held pitches that are within 300 cents of their median, the lower of two middle ones, are kept.
+- A pitch's gap is the blocks since the last pitch, and goes with that pitch, as entry, held or ending. A `settling` block there has a withheld estimate if that's within 300 cents of the last pitch, and the gap misses any other block, even a silent one.
 - A gap that misses a tenth of a second in all is a break, and its estimates are left out. Those of any other gap each count as their mean, if that's within 300 cents of the median.
 - The center is the mean of the blocks that count, which are those estimates and the kept pitches. The swing is the mean distance of the kept pitches from it.
 - A block sounds unless it's silent, and the verdict is the first of these that applies.
   1. Resting: no block sounds.
   2. Too short: under 0.7 seconds of blocks sound.
-  3. The kept pitches number under a quarter of the sounding blocks: no pitch in range if over half of those blocks are unvoiced, and otherwise unclear.
+  3. The kept pitches and the ending's number under a quarter of the sounding blocks: no pitch in range if over half of those blocks are unvoiced, and otherwise unclear.
   4. Unclear: the blocks that the held pitches' gaps miss, times the swing, are over 4 cents for each block that counts. A break misses a tenth of a second, however long it is.
   5. Wrong note: the center is over 75 cents from the target.
   6. Flat or sharp: it's beyond the tolerance.

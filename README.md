@@ -10,13 +10,13 @@ cargo run --release --manifest-path hosts/rust/Cargo.toml
 ```
 Four synthetic altos hold an A:
 ```text
-Ada   in tune   +2 cents, drift +0
+Ada   in tune   +3 cents, drift +0
 Bea   flat     -24 cents, drift +0
-Cleo  sharp    +14 cents, drift +0
+Cleo  sharp    +15 cents, drift +0
 Dora  resting
 
-The section is at +2 cents. From there:
-Bea   -26
+The section is at +3 cents. From there:
+Bea   -27
 Ada    +0
 Cleo  +12
 ```

@@ -128,3 +128,12 @@ fn Gap.span_to(self, pitch: Cents) -> Span {
     missed: @missed,
   }
 }
+
+// Later sounds never change a span.
+pub proof fn spans_stay(sounds: [Sound], later: [Sound], pause: Size) {
+  spec spans = spans_in(sounds, pause)
+
+  claim spans_in(sounds + later, pause)[..spans.size] == spans
+
+  if later.size > 0 { spans_stay(sounds, later[..later.size - 1], pause) }
+}

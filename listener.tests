@@ -6,6 +6,7 @@ import ./voices { Voice, detuned }
 
 const alto = Settings { sample_rate: 48_000, lowest_hz: 160, highest_hz: 750 }
 const second = 48_000
+const ending = 15 * 642
 const a4 = 69
 
 // Returns a tone whose cents from A4 are given for each sample.
@@ -97,7 +98,7 @@ test "a sag shows as a drift, however the note is split and whenever it's asked 
     _ = listener.verdict()
   }
 
-  expect listener.verdict() == :flat(at(-17, -30))
+  expect listener.verdict() == :flat(at(-16, -30))
 }
 
 fn wave(hz: F64, sample: Int) -> F64 { (tau * hz * F64(sample) / 48_000.0).sin() }
@@ -186,7 +187,7 @@ test "a bad target changes nothing, and a good one forgets the last note" {
   var listener = listening()
   listener.hear(sag())
   expect listener.start_note(128) fails :not_a_note(128)
-  expect listener.verdict() == :flat(at(-17, -30))
+  expect listener.verdict() == :flat(at(-16, -30))
   listener.start_note(a4)
   expect listener.verdict() == :resting
   listener.hear(scoop())
@@ -194,8 +195,8 @@ test "a bad target changes nothing, and a good one forgets the last note" {
 }
 
 test "a repeated note has to settle again, and gets none of the last one's samples" {
-  // A drift needs 8 blocks to settle, 15 for the entry and 150 that are held.
-  samples = tone(0, 173 * 642)
+  // A drift needs 8 blocks to settle, 15 for the entry, 150 that are held and 15 to end.
+  samples = tone(0, 188 * 642)
   var listener = listening()
   listener.hear(samples[..20 * 642 - 1])
   listener.start_note(a4)
@@ -316,7 +317,7 @@ test "a note with a whole block keeps its gate, and the next note gets the new o
 
 test "setting the gate loses none of a note's samples, and doesn't make it settle again" {
   // These are just enough for a drift.
-  samples = tone(0, 173 * 642)
+  samples = tone(0, 188 * 642)
   var listener = listening()
   for piece in samples.chunks(500) {
     listener.hear(piece)
@@ -342,20 +343,20 @@ test "a gate is from 0 to 32,768, and any other changes nothing" {
 
 // The next four are limits that README.md gives.
 test "a wide vibrato can make a short note seem out of tune, and a long one seem to drift" {
-  samples = gliding(216 * 642, i => -100.0 * (tau * 5.5 * F64(i) / 48_000.0).cos())
+  samples = gliding(231 * 642, i => -100.0 * (tau * 5.5 * F64(i) / 48_000.0).cos())
   expect verdict_on(samples[..37_000]) == :flat(at(-12))
   expect verdict_on(samples) == :in_tune(at(0, 9))
 }
 
 test "errors on both sides of a note cancel out" {
-  expect verdict_on(gliding(2 * second, i => if i < 55_000 { -100.0 } else { 100.0 }))
+  expect verdict_on(gliding(2 * second + ending, i => if i < 55_000 { -100.0 } else { 100.0 }))
     == :in_tune(at(0))
 }
 
 test "a slip of under half a note is left out if it's wide, and otherwise moves the center" {
-  expect verdict_on(gliding(2 * second, i => if i < 57_600 { 0.0 } else { -1200.0 }))
+  expect verdict_on(gliding(2 * second + ending, i => if i < 57_600 { 0.0 } else { -1200.0 }))
     == :in_tune(at(0))
-  expect verdict_on(gliding(2 * second, i => if i < 28_800 { -200.0 } else { 0.0 }))
+  expect verdict_on(gliding(2 * second + ending, i => if i < 28_800 { -200.0 } else { 0.0 }))
     == :flat(at(-35))
 }
 

@@ -64,11 +64,13 @@ pub fn verdict_on(sounds: [Sound], sample_rate: Int, block_size: Int, tolerance:
   entry = blocks_in(200, sample_rate, block_size)
   second = blocks_in(1000, sample_rate, block_size)
   spans = spans_in(sounds, blocks_in(100, sample_rate, block_size))
-  held = spans[min(entry, spans.size)..]
+  later = spans[min(entry, spans.size)..]
+  ending = if later.size >= second { blocks_in(200, sample_rate, block_size) } else { 0 }
+  held = later[..later.size - ending]
   sounding = sounds.count(sound => sound is not :silent)
   if sounding == 0 { return :resting }
   if sounding < blocks_in(700, sample_rate, block_size) { return :too_short }
-  if F64(kept_of(held).size) < F64(sounding) / 4.0 {
+  if F64(kept_of(held).size + ending) < F64(sounding) / 4.0 {
     unvoiced = sounds.count(sound => sound is :unvoiced)
     return if F64(unvoiced) > F64(sounding) / 2.0 { :no_pitch_in_range } else { :unclear }
   }

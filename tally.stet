@@ -2,6 +2,8 @@
 
 part proofs/tally
 
+import ./queue { Queue }
+
 // Whole cents above a target. No settings can put a pitch as much as 19,000 from one.
 pub type Cents = Int where -20_000 <= it <= 20_000
 
@@ -192,7 +194,7 @@ fn Tally.remove_oldest(edit self, span: Span) {
 
 pub fn Tally.center(self) -> Center? {
   claim (result is none) == (@size == 0)
-  claim if result is some(center) { center.is_of(@spans()) }
+  claim if result is some(center) { center.is_of(@spans()) and center.kept > 0 }
   claim never panics
   claim terminates
 
@@ -283,31 +285,26 @@ pub fn rounded_mean(total: i128, count: Size) -> Cents {
   Int((2 * total + if total < 0 { -count } else { count }) / (2 * count))
 }
 
-// A tally of just the latest spans. They're also in `ring`, where each new one goes at `next`.
-pub type Window { tally: Tally, ring: List<Span>, next: Size } where next < ring.size
-  claim @tally.size <= @ring.size
-  claim every i, span in @tally.added {
-    at = @next - @tally.size + i
-    span == @ring[if at < 0 { at + @ring.size } else { at }]
-  }
+// A tally of just the latest spans.
+pub type Window { tally: Tally, queue: Queue }
+  claim @queue.spans() == @tally.added
 
 pub spec fn Window.spans(self) -> [Span] { @tally.added }
-pub spec fn Window.capacity(self) -> Int { @ring.size }
+pub spec fn Window.capacity(self) -> Int { @queue.capacity() }
 
 pub fn Window.new(width: Size, capacity: Size) -> Window {
   require capacity > 0
 
   claim result.spans().size == 0 and result.capacity() == capacity
 
-  unused = Span { pitch: 0, withheld: 0, withheld_mean: 0 }
-  Window { tally: Tally.new(width), ring: List.filled(capacity, unused), next: 0 }
+  Window { tally: Tally.new(width), queue: Queue.new(capacity) }
 }
 
 pub fn Window.restart(edit self, lowest: Cents) {
   claim @spans().size == 0 and @capacity() == (old self).capacity()
 
   @tally.restart(lowest)
-  @next = 0
+  @queue.clear()
 }
 
 // Adds a span, in place of the oldest one if the window is full.
@@ -318,10 +315,8 @@ pub fn Window.add(edit self, span: Span) {
   claim @capacity() == (old self).capacity()
   claim never panics except [out_of_range, increased]
 
-  if @tally.size == @ring.size { @tally.remove_oldest(@ring[@next]) }
+  if @queue.push(span) is some(oldest) { @tally.remove_oldest(oldest) }
   @tally.add(span)
-  @ring[@next] = span
-  @next = if @next + 1 < @ring.size { @next + 1 } else { 0 }
 }
 
 pub fn Window.center(self) -> Center? {

@@ -1,7 +1,8 @@
 // Sums up the blocks of one note, and gives the verdict on it.
 
 import ./gap { Gap, Sound, spans_in }
-import ./tally { Center, Cents, Span, Tally, Window, center_of, increased, kept_of, out_of_range }
+import ./held { Held, is_drift_of, without_ending }
+import ./tally { Center, Cents, Span, center_of, increased, kept_of, out_of_range }
 
 // How many cents a center may be from the target, and still be in tune.
 pub type Tolerance = Int where 1 <= it <= 50
@@ -56,7 +57,7 @@ export fn Verdict.intonation(self) -> Intonation? {
 
 // The rules' times, as counts of blocks.
 pub data Times { pause: Size, entry: Size, ending: Size, shortest: Size, second: Size }
-  where second > 0
+  where ending > 0 and second > 0
 
 pub fn Times.of(sample_rate: Size, block_size: Size) -> Times {
   require sample_rate > 0, block_size > 0
@@ -87,7 +88,9 @@ pub spec fn is_verdict_on(sounds: [Sound], times: Times, tolerance: Int, verdict
   sounding = sounds.count(sound => sound is not :silent)
   if sounding == 0 { return verdict is :resting }
   if sounding < times.shortest { return verdict is :too_short }
-  if 4 * kept_of(held).size < sounding {
+  ending = after_entry(sounds, times).size - held.size
+  kept = kept_of(held).size
+  if kept == 0 or 4 * (kept + ending) < sounding {
     is_mostly_unvoiced = 2 * sounds.count(sound => sound is :unvoiced) > sounding
     return if is_mostly_unvoiced { verdict is :no_pitch_in_range } else { verdict is :unclear }
   }
@@ -104,13 +107,11 @@ pub spec fn misses_its_swing(held: [Span]) -> Bool {
   tally.missed_in(held) * tally.swing_of(held) > 4 * tally.counted_in(held)
 }
 
-pub spec fn is_drift_of(held: [Span], times: Times, drift: Int?) -> Bool {
-  if held.size < 2 * times.second { return drift is none }
-  drift is some(cents)
-    and cents == center_of(held[held.size - times.second..]) - center_of(held[..times.second])
+pub spec fn held_in(sounds: [Sound], times: Times) -> [Span] {
+  without_ending(after_entry(sounds, times), times)
 }
 
-pub spec fn held_in(sounds: [Sound], times: Times) -> [Span] {
+pub spec fn after_entry(sounds: [Sound], times: Times) -> [Span] {
   spans = spans_in(sounds, times.pause)
   spans[min(times.entry, spans.size)..]
 }
@@ -122,20 +123,13 @@ pub type Summary {
   unvoiced: Size = 0,
   gap: Gap,
   entry_pitches: Size = 0,
-  held: Tally,
-  first_second_center: Cents? = none,
-  last_second: Window,
+  held: Held,
 }
   claim @sounding == @gap.sounds().count(sound => sound is not :silent)
   claim @unvoiced == @gap.sounds().count(sound => sound is :unvoiced)
-  claim @gap.pause == @times.pause
+  claim @gap.pause == @times.pause and @held.times == @times
   claim @entry_pitches == min(@times.entry, spans_in(@gap.sounds(), @times.pause).size)
-  claim @held.spans() == held_in(@gap.sounds(), @times)
-  claim if @held.spans().size >= @times.second {
-    @first_second_center is some(cents) and cents == center_of(@held.spans()[..@times.second])
-  }
-  claim @last_second.capacity() == @times.second
-  claim @last_second.spans() == @held.spans()[max(@held.spans().size - @times.second, 0)..]
+  claim @held.spans() == after_entry(@gap.sounds(), @times)
 
 pub spec fn Summary.sounds(self) -> [Sound] { @gap.sounds() }
 
@@ -143,12 +137,7 @@ pub spec fn Summary.sounds(self) -> [Sound] { @gap.sounds() }
 pub fn Summary.new(times: Times, width: Size) -> Summary {
   claim result.sounds().size == 0 and result.times == times
 
-  Summary {
-    times,
-    gap: Gap.new(times.pause),
-    held: Tally.new(width),
-    last_second: Window.new(width, times.second),
-  }
+  Summary { times, gap: Gap.new(times.pause), held: Held.new(times, width) }
 }
 
 // Forgets the note, and moves the room for pitches to start at `lowest`.
@@ -160,8 +149,6 @@ pub fn Summary.restart(edit self, lowest: Cents) {
   @gap = Gap.new(@times.pause)
   @entry_pitches = 0
   @held.restart(lowest)
-  @first_second_center = none
-  @last_second.restart(lowest)
 }
 
 pub fn Summary.add(edit self, sound: Sound) {
@@ -171,14 +158,7 @@ pub fn Summary.add(edit self, sound: Sound) {
   if sound is not :silent { @sounding = increased(@sounding, 1) }
   if sound is :unvoiced { @unvoiced += 1 }
   span = @gap.add(sound) else return
-  if @entry_pitches < @times.entry {
-    @entry_pitches += 1
-    return
-  }
-
-  @held.add(span)
-  @last_second.add(span)
-  if @held.size == @times.second { @first_second_center = @held.center()?.cents }
+  if @entry_pitches < @times.entry { @entry_pitches += 1 } else { @held.add(span) }
 }
 
 pub fn Summary.verdict(self, tolerance: Tolerance) -> Verdict {
@@ -197,29 +177,20 @@ pub fn Summary.verdict(self, tolerance: Tolerance) -> Verdict {
 
   if i128(center.missed) * center.swing > largest_skew * center.counted { return :unclear }
 
-  sung = Intonation { center: center.cents, drift: @drift() }
+  sung = Intonation { center: center.cents, drift: @held.drift() }
   if sung.center.abs() > wrong_note_cents { return :wrong_note(sung) }
   if sung.center < -tolerance { return :flat(sung) }
   if sung.center > tolerance { :sharp(sung) } else { :in_tune(sung) }
 }
 
-// Returns none if the kept pitches number under a quarter of the sounding blocks.
+// Returns none if the kept pitches and the ending's number under a quarter of the sounding blocks.
 fn Summary.clear_center(self) -> Center? {
   center = try @held.center()
-  if 4 * center.kept < @sounding { none } else { center }
-}
-
-fn Summary.drift(self) -> Int? {
-  claim is_drift_of(@held.spans(), @times, result)
-
-  if @held.size < 2 * @times.second { return none }
-  first = try @first_second_center
-  last = try @last_second.center()
-  last.cents - first
+  if 4 * (center.kept + @held.ending_size()) < @sounding { none } else { center }
 }
 
 // A singer who stays within the tolerance isn't blamed, and one who stays outside it isn't passed
-// or told to move the wrong way. It doesn't matter what their entry was.
+// or told to move the wrong way. It doesn't matter what their entry or their ending was.
 pub proof fn verdict_is_fair(
   sounds: [Sound],
   times: Times,
@@ -263,4 +234,8 @@ pub proof fn ending_never_counts(
   claim if verdict.intonation() is some(one) and other_verdict.intonation() is some(other) {
     one == other
   }
+
+  gap.spans_stay(body, ending, times.pause)
+  gap.spans_stay(body, other_ending, times.pause)
+  prove held_in(body + ending, times) == held_in(body + other_ending, times)
 }

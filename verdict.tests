@@ -1,6 +1,7 @@
 import ./model
 
-// A block lasts a tenth of a second here, so the entry is 2 pitches, and 7 blocks have to sound.
+// A block lasts a tenth of a second here, so the entry and the ending are 2 pitches each, and 7
+// blocks have to sound.
 fn new_summary(sample_rate: Size = 1000) -> Summary {
   var summary = Summary.new(Times.of(sample_rate, 100), 3001)
   summary.restart(-1500)
@@ -65,18 +66,18 @@ test "a wrong note is over 75 cents away, on either side" {
 }
 
 test "a drift needs two seconds of held pitches, and gaps don't count toward those" {
-  expect verdict_on(sung(0, 12) + settling(5) + sung(-8, 9)) == :in_tune(at(-4))
-  expect verdict_on(sung(0, 12) + settling(5) + sung(-8, 10)) == :in_tune(at(-4, -8))
+  expect verdict_on(sung(0, 12) + settling(5) + sung(-8, 11)) == :in_tune(at(-4))
+  expect verdict_on(sung(0, 12) + settling(5) + sung(-8, 12)) == :in_tune(at(-4, -8))
 }
 
 test "each second of a drift has its own median" {
-  expect verdict_on(sung(0, 20) + sung(-1200, 10)) == :in_tune(at(0, -1200))
-  expect verdict_on(sung(0, 20) + sung(-1200, 4)) == :in_tune(at(0, 0))
+  expect verdict_on(sung(0, 20) + sung(-1200, 12)) == :in_tune(at(0, -1200))
+  expect verdict_on(sung(0, 20) + sung(-1200, 6)) == :in_tune(at(0, 0))
 }
 
 test "estimates that were withheld between pitches count toward the center and the drift" {
   expect verdict_on(sung(-30, 6) + withheld(30, 5) + sung(-30, 1)) == :in_tune(at(0))
-  expect verdict_on(sung(0, 17) + withheld(-30, 5) + sung(0, 5)) == :in_tune(at(-6, -10))
+  expect verdict_on(sung(0, 17) + withheld(-30, 5) + sung(0, 7)) == :in_tune(at(-6, -10))
 }
 
 test "those before the held pitches or after the last one don't count" {
@@ -90,13 +91,32 @@ test "withheld estimates don't make up for too few pitches" {
 
 test "a note is unclear if its swing, times the share that it missed, is over 4 cents" {
   missed = each(silent(1), unvoiced(1), settling(1), silent(50))
-  expect verdict_on(sung(40, 7) + missed + sung(-40, 5)) == :in_tune(at(0))
-  expect verdict_on(sung(41, 7) + missed + sung(-41, 5)) == :unclear
+  expect verdict_on(sung(40, 7) + missed + sung(-40, 7)) == :in_tune(at(0))
+  expect verdict_on(sung(41, 7) + missed + sung(-41, 7)) == :unclear
 }
 
 test "what's missed before the held pitches or after the last one doesn't count" {
   expect verdict_on(unvoiced(2) + sung(0, 1) + silent(2) + sung(90, 4) + sung(-90, 3) + unvoiced(2))
     == :in_tune(at(0))
+}
+
+test "the latest pitches are the ending, and count again once more have followed" {
+  var summary = new_summary()
+  for sound in sung(0, 10) + sung(100, 2) { summary.add(sound) }
+  expect summary.verdict(10) == :in_tune(at(0))
+  for sound in sung(0, 2) { summary.add(sound) }
+  expect summary.verdict(10) == :sharp(at(20))
+}
+
+test "the ending is the last pitches and their gaps, whatever follows" {
+  ending = withheld(200, 3) + sung(200, 1) + silent(4) + sung(-200, 1) + withheld(-200, 5)
+  expect verdict_on(sung(20, 7) + sung(-20, 5) + ending + unvoiced(3)) == :in_tune(at(0))
+}
+
+test "the ending's pitches count toward the quarter that's needed, whatever they are" {
+  note = sung(0, 10) + sung(each(0, 1200), 2)
+  expect verdict_on(settling(28) + note) == :in_tune(at(0))
+  expect verdict_on(settling(29) + note) == :unclear
 }
 
 type Near = Int where -90 <= it <= 90

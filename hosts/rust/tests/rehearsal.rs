@@ -8,7 +8,7 @@ fn bass() -> Settings {
     Settings::with_defaults(SAMPLE_RATE, 65, 400)
 }
 
-/// The held pitches span 16.1 cycles of vibrato, which average half a cent under its center.
+/// The held pitches span 14.9 cycles of vibrato, which average to its center.
 #[test]
 fn the_demo_shows_who_is_flat() {
     let output = Command::new(env!("CARGO_BIN_EXE_rehearsal"))
@@ -18,13 +18,13 @@ fn the_demo_shows_who_is_flat() {
     assert_eq!(
         String::from_utf8(output.stdout).unwrap(),
         "\
-Ada   in tune   +2 cents, drift +0
+Ada   in tune   +3 cents, drift +0
 Bea   flat     -24 cents, drift +0
-Cleo  sharp    +14 cents, drift +0
+Cleo  sharp    +15 cents, drift +0
 Dora  resting
 
-The section is at +2 cents. From there:
-Bea   -26
+The section is at +3 cents. From there:
+Bea   -27
 Ada    +0
 Cleo  +12
 "
