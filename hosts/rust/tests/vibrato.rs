@@ -135,10 +135,10 @@ struct Outcomes {
     lost: u32,
 }
 
-/// Surveys 200 three-second vowels for each voice, on any note that's a tone inside its range.
-fn vowels(extra: Extra, seed: u64) -> Outcomes {
+/// Surveys this many three-second vowels for each voice, on any note that's a tone inside its range.
+fn vowels(extra: Extra, seed: u64, for_each_voice: usize) -> Outcomes {
     let (mut outcomes, mut rng) = (Outcomes::default(), Rng::new(seed));
-    for range in [BASS, TENOR, ALTO, SOPRANO].repeat(200) {
+    for range in [BASS, TENOR, ALTO, SOPRANO].repeat(for_each_voice) {
         let (lowest, highest) = (note_at(range.0).ceil(), note_at(range.1).floor());
         let note = Vibrato {
             target: rng.between(lowest + 2.0, highest - 1.0) as i64,
@@ -167,9 +167,9 @@ fn vowels(extra: Extra, seed: u64) -> Outcomes {
     outcomes
 }
 
-/// README.md gives these counts. Run with `--nocapture` to see them.
-#[test]
-fn any_vowels_vibrato_is_seldom_misjudged_or_refused() {
+/// Surveys vowels that are clean, breathy and echoed. At most one in 200 may get a wrong center, and at
+/// most one in 50 may be lost.
+fn survey(for_each_voice: usize) -> [Outcomes; 4] {
     let surveys = thread::scope(|scope| {
         [
             (Extra::Nothing, 1),
@@ -177,10 +177,49 @@ fn any_vowels_vibrato_is_seldom_misjudged_or_refused() {
             (Extra::Breath(15.0), 3),
             (Extra::Echo, 4),
         ]
-        .map(|(extra, seed)| scope.spawn(move || vowels(extra, seed)))
+        .map(|(extra, seed)| scope.spawn(move || vowels(extra, seed, for_each_voice)))
         .map(|survey| survey.join().unwrap())
     });
     let total = |count: fn(&Outcomes) -> u32| surveys.iter().map(count).sum::<u32>();
-    assert!(200 * total(|each| each.wrong) <= 3200);
+    assert!(
+        200 * total(|each| each.wrong) <= total(|each| each.right + each.wrong + each.no_center)
+    );
     assert!(50 * total(|each| each.lost) <= total(|each| each.right_by_pitches_alone));
+    surveys
+}
+
+#[test]
+fn any_vowels_vibrato_is_seldom_misjudged_or_refused() {
+    survey(50);
+}
+
+/// README.md gives these counts. One more is allowed, since another platform's sine may round a
+/// sample differently.
+#[test]
+#[ignore = "slow/vowels.sh runs this"]
+fn the_counts_for_3200_vowels() {
+    let measured = [(7, 3), (12, 1), (220, 13), (25, 2)];
+    for (outcomes, (no_center, lost)) in survey(200).iter().zip(measured) {
+        assert_eq!(outcomes.wrong, 0);
+        assert!(outcomes.no_center <= no_center + 1 && outcomes.lost <= lost + 1);
+    }
+}
+
+/// This is a limit that README.md gives. The echo bends the estimates themselves.
+#[test]
+fn an_echo_can_still_skew_a_high_voices_wide_vibrato() {
+    let note = Vibrato {
+        target: 82,
+        center: 0,
+        cents_each_way: 146.0,
+        hz: 6.41,
+        formants: OH,
+        extra: Extra::Echo,
+        seconds: 3.0,
+    };
+    let verdict = verdict(SOPRANO, note);
+    assert!(
+        matches!(&verdict, Verdict::Flat(sung) if sung.center >= -25),
+        "{verdict:?}"
+    );
 }
