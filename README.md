@@ -53,18 +53,21 @@ A note can have any length, its samples can come in pieces of any size, and you 
 |-|-|
 | `Resting` | Every block is below the gate. |
 | `TooShort` | There's under 0.7 seconds of sound. |
-| `NoPitchInRange` | Under a quarter of the sound counts toward the center, and over half has no pitch in the singer's range. |
-| `Unclear` | Under a quarter of the sound counts toward the center. |
+| `NoPitchInRange` | Under a quarter of the sound has a pitch, apart from the entry and any slips, and over half has no pitch in the singer's range. |
+| `Unclear` | Under a quarter has such a pitch, or too much of a vibrato's swing was missed. |
 | `WrongNote` | The center is over 75 cents from the target. |
 | `Flat`, `Sharp` | It's beyond the tolerance, which is from 1 to 50 cents. `DEFAULT_TOLERANCE` is 10. |
 | `InTune` | Otherwise. |
 
-- **The center** is the mean of the note's pitches, in cents above the target. It leaves out their first 0.2 seconds, where singers scoop, and any slip of over 300 cents from the median of the rest. Only the last three rows have one, which `verdict.intonation()` returns.
-- **The drift** comes with it after two seconds of those pitches. It's the last second's center less the first's, so a note that sags has a negative one.
+- **The center** is the mean of the note's held pitches, in cents above the target. It leaves out the entry, which is their first 0.2 seconds, where singers scoop. It also leaves out the ending, and any slip of over 300 cents from the median of the rest. Only the last three rows have one, which `verdict.intonation()` returns.
+- **The ending** is the last 0.2 seconds of pitches, where singers fall away or move on early. A note only has one once it has a second of pitches after its entry, which takes about 1.3 seconds of singing. **A shorter note has no ending,** so all of its end counts. In mid-note the latest pitches are taken as the ending, and they count again once more have followed.
+- **A vibrato is judged by its whole swing.** Breath, an echo or a vowel can make a tracker withhold its pitch at one point in each cycle. So the center also counts the estimates that were withheld between two pitches, if they're within 300 cents of the first. Any other block between them is missed. A gap that misses a tenth of a second is a break, which counts as missing just that long, and whose estimates are left out.
+- **A note is unclear if the time that it missed, over the time that counts, times its swing, is over 4 cents.** The swing is its pitches' mean distance from the center. So a vibrato of 100 cents each way can miss about 6%, and a steady note keeps its center through breaks.
+- **The drift** comes with it after two seconds of held pitches, not counting the ending. It's the last second's center less the first's, so a note that sags has a negative one.
 - **A section's center** is the median of its singers' centers. `singers` lists those who have one, flattest first, each with their index in the input and their cents from the section's center.
 - **Settings** also has `gate`, a root mean square in sample units (100, about -50 dBFS), and `a4_hz` (440). Set the gate above what a resting singer's microphone picks up, or they can get a verdict on a neighbor's note. A sound check, below, finds how high. Declare a range that reaches below any note that will be sung.
 - **On the audio thread,** only call `start_note`, `hear`, `set_gate`, `level`, `verdict` and `intonation`, or a tracker's `analyse` and `min_block_size`. `Section::of` uses the heap, and so do making or dropping a listener or a tracker, printing and boxing an error. Link a crate from `stet release`, since one from `stet build` uses the heap on each thread's first call.
-- **Speed.** On one x86-64 server core, a second of an alto's samples took under 1 ms, and a bass's under 2. Starting a note took about 2 µs, and a verdict 10.
+- **Speed.** On one x86-64 server core, a second of an alto's samples took about 1 ms, and a bass's about 2. Starting a note took about 10 µs, and a verdict 15 to 20.
 
 ### A sound check
 Have one singer rest while the others sing, and then set that singer's gate to twice the level, or the default if that's more. The audio can keep running.
@@ -136,7 +139,10 @@ These voices wait longer for it, or get no pitch.
 
 ## Limits
 **Verdicts**
-- **A wide vibrato doesn't even out over a short note.** At 100 cents each way, the center can be about 13 cents out after 0.7 seconds, 9 after one and 4 after two. So such a singer can be called flat or sharp on a short note. A drift compares single seconds, so it can be 13 cents out however long the note is.
+- **A vibrato of up to 150 cents each way, held for two seconds or more, gets a center within 10 cents or none, but for about one in 700.** Nearly all of those have an echo and over 90 cents each way, which bends the estimates themselves. The worst that we found was a soprano's, 22 cents out. A neighbor who's 10 to 12 dB fainter can bend them too, even with no vibrato.
+- **A wide vibrato doesn't even out over a short note,** or a longer one that only has pitches for a short stretch. At 100 cents each way, the center can be about 18 cents out after 0.7 seconds, 9 after one to one and a half, and 5 after two. So such a singer can be called flat or sharp on a short note. A drift compares single seconds, so it can be 13 cents out however long the note is.
+- **A wide vibrato that's interrupted can be unclear though its center would have been right.** At 100 cents each way, each break needs about 1.6 seconds that count.
+- **Only 0.2 seconds are left out at the end.** A singer who falls away for longer, or moves on earlier, has the rest counted.
 - **A center is a mean.** A singer who's a semitone flat for half of the held note and as sharp for the rest is in tune, and only a drift would show it. One who comes to the note late, from within 300 cents, is flat or sharp.
 - **A slip of over 300 cents isn't mentioned,** even if it's nearly half of the held note.
 - **A verdict rests on the blocks' reports,** so it shares the limits below. A singer who's heard in the wrong octave for most of a note gets `WrongNote`, and a rough voice in doubt can get `Unclear`.
@@ -183,16 +189,29 @@ And it gives such notes to a listener. Every one gets a center.
 | The same | 0.75 | 19 |
 | Mostly upper harmonics | 2 | 0 |
 
+slow/vowels.sh gives a listener 3,200 three-second vowels, for all four voices, with vibratos of 0 to 150 cents at 4.5 to 7 Hz. A center is right if it's within 10 cents. The last two columns compare that with just averaging a tracker's pitches, which gets 119 of them wrong. The other tests run 800 such notes, and fail if over one in 200 is wrong or over one in 50 is lost.
+
+| 800 vowels | Right | Wrong | No center | Right by the pitches alone | Of those, lost |
+|-|-:|-:|-:|-:|-:|
+| Clean | 793 | 0 | 7 | 794 | 3 |
+| With breath, 20 dB fainter | 788 | 0 | 12 | 776 | 1 |
+| With breath, 15 dB fainter | 580 | 0 | 220 | 561 | 13 |
+| With an echo, 60 ms later and a fifth as large | 775 | 0 | 25 | 715 | 2 |
+| All 3,200 | 2,936 | 0 | 264 | 2,846 | 19 |
+
+Another draw, of 9,600, had 13 wrong. hosts/rust/tests/interruptions.rs also interrupts 500 vibratos by silence, noise, the gate or an end of the range. None gets a wrong center, and about a third get one at all.
+
 ## What's proved
-These rules are about the pitches that the library reports. **It isn't proved that those match what was sung, so nor is it that an in-tune singer is called in tune.** A center leaves out each block that gets no pitch, and that can skew a vibrato's. REVIEWS.md has cases.
+These rules are about the library's own pitches and estimates. **It isn't proved that those match what was sung, so nor is it that an in-tune singer is called in tune.** That the rules find a vibrato's center, or refuse it when they can't, is only tested.
 
 **Verdicts**
-- A verdict follows the rules in NOTES.md for cutting a note into blocks, finding its center and its drift, and choosing the verdict. The blocks get the reports that a new tracker would give them.
+- A verdict follows the rules in NOTES.md for cutting a note into blocks, finding its center and its drift, refusing one that missed too much of its swing, and choosing the verdict. The blocks get the reports that a new tracker would give them.
 - So two listeners with the same settings and tolerance give a note the same verdict, whatever they heard before, however its samples were split and whenever it was asked for.
 - A singer only gets a center if 0.7 seconds of blocks sound, and at least a quarter of those have a pitch.
-- A singer who gets a center is in tune if all their reported pitches, after the first 0.2 seconds of those, are within the tolerance. If those are all too low they're flat or on a wrong note, and if all too high, sharp or on a wrong note.
+- A singer who gets a center is in tune if all their held pitches, and the mean of the estimates that count between each two, are within the tolerance. If those are all too low they're flat or on a wrong note, and if all too high, sharp or on a wrong note.
+- Two notes that differ only in their endings never get different centers or drifts, whatever comes between or after an ending's pitches. But an ending's blocks are still sound, so they can decide whether a note has a center.
 - Once it's made, a listener refuses a target that isn't a MIDI note, a gate that isn't from 0 to 32,768, and samples or a request for a verdict or a level before any note. It refuses no others, and a refusal changes nothing.
-- Starting a note, passing samples and asking for a verdict never allocate or free, and always end. Asking never panics. The other two could only panic after 2^56 blocks, which is over 200,000 years, or if a pitch's cents fell outside the room that a listener keeps for the singer's range. That's checked for every pitch. That it never happens is only tested, since it rests on the logarithm.
+- Starting a note, passing samples and asking for a verdict never allocate or free, and always end. Asking never panics. The other two could only panic after 2^56 blocks, which is over 200,000 years, or if an estimate's cents fell outside the room that a listener keeps for the singer's range. That's checked before each is counted. That it never happens is only tested, since it rests on the logarithm.
 - A section lists each singer who has a center, once and in the right order, with their cents from its own. That's the median of those singers' centers, so nobody else can move it.
 
 **Sound checks**

@@ -10,10 +10,9 @@ pub type Tolerance = Int where 1 <= it <= 50
 // Beyond this many cents, a singer isn't flat or sharp but on another note.
 const wrong_note_cents = 75
 
-// What a note missed may all have been at one end of its swing. It has no center if that could have
-// moved it by over this many cents, reckoned by the mean distance of its pitches. A vibrato's end
-// is about half as far again, and the rest of 10 cents is left for the part of a cycle that's left
-// over.
+// What a note missed may all have been at one end of its swing, so it has no center if the share
+// that it missed, times its swing, is over this many cents. A vibrato's ends are half as far again
+// as its swing, and the rest of 10 cents allows for a note that stops partway through a cycle.
 const largest_skew = 4
 
 pub data Intonation {
