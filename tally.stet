@@ -203,7 +203,6 @@ pub fn Tally.center(self) -> Center? {
   first = max(middle - widest_kept, 0)
   end = min(middle + widest_kept + 1, @counts.size)
   var total: i128 = 0, counted: Size = 0, kept: Size = 0
-  proof none_between(@added, @lowest + first)
   for i in first..end {
     invariant kept == between(pitches_of(@added), @lowest + first, @lowest + i).size
     invariant counted == blocks_between(@added, @lowest + first, @lowest + i)

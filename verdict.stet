@@ -234,6 +234,7 @@ pub proof fn ending_never_counts(
     one == other
   }
 
+  // Both notes start with the body's spans, and only those are held.
   gap.spans_stay(body, ending, times.pause)
   gap.spans_stay(body, other_ending, times.pause)
   prove held_in(body + ending, times) == held_in(body + other_ending, times)

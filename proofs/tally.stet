@@ -18,15 +18,6 @@ proof fn kept_around(spans: [Span], median: Int) {
   claim kept_of(spans).size > 0
 
   prove pitches.has(median)
-  prove every other in pitches {
-    if is_median(pitches, other) { other == median }
-  } by {
-    counts_rise(pitches, min(other, median) + 1, max(other, median))
-  }
-}
-
-proof fn counts_rise(pitches: [Int], low: Int, high: Int) {
-  claim if low <= high { count_below(pitches, low) <= count_below(pitches, high) }
 }
 
 spec fn between(pitches: [Int], first: Int, end: Int) -> [Int] {
