@@ -1,22 +1,17 @@
 # Notes
 
-## Open questions
-- **Do an ending's pitches count toward the quarter of the sound that has to be kept?** The ticket says that the ending is no longer held, and that the center and the drift go by the rest. It doesn't mention the quarter. We still count them there, whatever their cents, since otherwise its in-tune alto with target 65 and breath 15 dB fainter would be unclear.
-
 ## Rules that must always hold
 1. The difference function that the running update builds is exactly the one summed sample by sample.
 2. A singer is never reported at a pitch outside their declared range.
 3. A block that's below the gate is reported as silent, never as a pitch.
-4. Analysing a block never allocates, frees or panics, so it can't interrupt the audio.
+4. The calls on the audio thread never allocate or free memory, however long the note. They are analysing a block, starting a note, passing samples, setting the gate and asking for a verdict or a level. Analysing a block never panics either.
 5. A breathy or quiet onset isn't reported an octave out: no pitch is reported until the estimate has settled, or while its octave is in doubt. README.md gives the limits of that.
 6. A flat singer is shown as flat, by the right number of cents, once any breath has cleared. A rough voice whose octave is in doubt may get no pitch. A vibrato is judged by its whole swing or gets no center, whatever interrupts it, within the limits that README.md gives.
 7. A block with a bad size or target note is refused, and changes nothing. So is a note with a bad target, a gate that isn't from 0 to 32,768, and passing samples or asking for a verdict or a level before any note.
-8. A verdict depends only on the settings, tolerance, target and samples of its note, however they were split and whenever it was asked for before.
-9. Starting a note, passing samples, setting the gate and asking for a verdict or a level never allocate or free memory, however long the note.
-10. A singer with too little clear pitch is never given a center, and never moves the section's.
-11. Sung again with a gate of one more than its level, a note is resting. With a gate at its level it isn't, if it has a whole block.
-12. Asking for the level changes nothing.
-13. The pitches of a note's ending never move its center or its drift.
+8. A verdict depends only on the settings, tolerance, target and samples of its note, however they were split. Asking for a verdict or a level changes nothing.
+9. A singer with too little clear pitch is never given a center, and never moves the section's.
+10. Sung again with a gate of one more than its level, a note is resting. With a gate at its level it isn't, if it has a whole block.
+11. The pitches of a note's ending never move its center or its drift.
 
 ## Other rules
 ### Verdicts
@@ -31,7 +26,7 @@
 - A block sounds unless it's silent, and the verdict is the first of these that applies.
   1. Resting: no block sounds.
   2. Too short: under 0.7 seconds of blocks sound.
-  3. The kept pitches and the ending's number under a quarter of the sounding blocks: no pitch in range if over half of those blocks are unvoiced, and otherwise unclear.
+  3. The kept pitches and the ending's number under a quarter of the sounding blocks: no pitch in range if over half of those blocks are unvoiced, and otherwise unclear. An ending's pitches count toward that quarter whatever their cents are.
   4. Unclear: the blocks that the held pitches' gaps miss, times the swing, are over 4 cents for each block that counts. A break misses a tenth of a second, however long it is.
   5. Wrong note: the center is over 75 cents from the target.
   6. Flat or sharp: it's beyond the tolerance.

@@ -125,7 +125,7 @@ fn main() -> Result<(), Box<dyn std::error::Error>> {
 - **Blocks** follow one another without overlapping, and have at least `min_block_size()` samples. At 48 kHz that's 642 for a range down to 160 Hz, and 1,576 for one down to 65 Hz.
 - **Speed.** On one x86-64 server core, a block of 2,048 samples, which lasts 43 ms, took about 75 µs for a bass and 35 µs for a soprano. hosts/rust/examples/timing.rs measures that.
 
-NOTES.md has the exact rules, and one open question.
+NOTES.md has the exact rules.
 
 ## When the octave is in doubt
 Breath with a vowel's color can pass for a harmonic of the octave below. So **if a half or a third of the period nearly fits too, what it leaves unexplained has to be a steady tone:** seven eighths of that has to repeat, not counting hiss. Otherwise the report is `Settling`, until the octave has been plain for a twentieth of a second. The rule only withholds pitches, and never changes one.
