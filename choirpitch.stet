@@ -2,6 +2,7 @@
 
 pub module
 
+import ./cents
 import ./difference { max_block_size }
 import ./level
 import ./listener
@@ -9,7 +10,6 @@ import ./octave
 import ./period
 import ./section
 import ./settling { Estimate, Run }
-import ./tally
 import ./verdict
 
 pub type Listener = listener.Listener
@@ -17,7 +17,7 @@ pub type BadCall = listener.BadCall
 pub type Tolerance = verdict.Tolerance
 pub type Verdict = verdict.Verdict
 pub type Intonation = verdict.Intonation
-pub type Cents = tally.Cents
+pub type Cents = cents.Cents
 pub type Section = section.Section
 pub type Standing = section.Standing
 

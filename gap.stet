@@ -4,7 +4,9 @@
 // all be from one side of its swing. But a tracker has an estimate for each block whose pitch it
 // withholds, and one that's near the last pitch is in no doubt of its octave.
 
-import ./tally { Cents, Span, increased, mean_of, rounded_mean }
+import ./cents { Cents, mean_of, rounded_mean }
+import ./count { increased }
+import ./span { Span }
 
 // What a block adds to a note. One that's settling has the estimate that was withheld.
 pub type Sound = silent | unvoiced | settling(Cents) | sung(Cents)

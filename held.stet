@@ -1,8 +1,11 @@
 // Sums up the pitches that follow a note's entry, and leaves out its ending.
 
+import ./cents { Cents, out_of_range }
+import ./count { increased }
 import ./queue { Queue }
-import ./tally { Center, Cents, Span, Tally, Window, center_of, increased, out_of_range }
-import ./verdict { Times }
+import ./span { Span }
+import ./tally { Center, Tally, Window, center_of }
+import ./times { Times }
 
 // The rules, in terms of a list of the spans. They share no function with the code.
 

@@ -2,12 +2,14 @@
 
 part proofs/listener
 
+import ./cents { Cents, out_of_range, whole }
 import ./choirpitch { BadBlock, BadSettings, Note, Settings, Tracker, cents_above }
+import ./count { increased }
 import ./gap { Sound }
 import ./level { Level }
 import ./settling { Estimate }
-import ./tally { Cents, increased, out_of_range }
-import ./verdict { Summary, Times, Tolerance, Verdict, is_verdict_on }
+import ./times { Times }
+import ./verdict { Summary, Tolerance, Verdict, is_verdict_on }
 
 export const default_tolerance: Tolerance = 10
 
@@ -307,6 +309,3 @@ fn bottom_of_range(settings: Settings, target: Note) -> Cents {
 fn width_of_range(settings: Settings) -> Size {
   whole(1200.0 * (F64(settings.highest_hz) / F64(settings.lowest_hz)).log2()) + 3
 }
-
-// Halves are rounded away from zero.
-fn whole(cents: F64) -> Cents { cents.round().to_int(-20_000, 20_000) else out_of_range() }

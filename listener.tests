@@ -213,10 +213,6 @@ test "a listener's settings are refused as a tracker's are, and a refusal says w
   expect "{BadCall.not_a_gate(-1)}" == "-1 isn't a gate, from 0 to 32768"
 }
 
-test "a pitch's halves are rounded away from zero" {
-  expect [-10.5, -0.5, -0.49, 0.49, 0.5, 10.5].map(cents => whole(cents)) == [-11, -1, 0, 0, 1, 11]
-}
-
 test "there's room for both ends of any range, in any tuning and from any target" (
   one: choirpitch.Hz,
   other: choirpitch.Hz,

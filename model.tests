@@ -2,7 +2,7 @@
 // other modules.
 
 import ./gap { Sound }
-import ./tally { Span }
+import ./span { Span }
 import ./verdict { Intonation, Verdict }
 
 // Returns each pitch, with the estimates since the last one that are within 300 cents of that. A

@@ -1,6 +1,6 @@
 // Keeps the latest few spans in fixed memory.
 
-import ./tally { Span }
+import ./span { Span }
 
 // Each new span goes in `ring` at `next`.
 pub type Queue {

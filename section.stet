@@ -1,6 +1,6 @@
 // Finds where a section is singing, and how far each singer is from that.
 
-import ./tally { Cents }
+import ./cents { Cents }
 import ./verdict { Verdict }
 
 pub data Standing {

@@ -2,25 +2,10 @@
 
 part proofs/tally
 
+import ./cents { Cents, mean_of, out_of_range, rounded_mean }
+import ./count { increased }
 import ./queue { Queue }
-
-// Whole cents above a target. No settings can put a pitch as much as 19,000 from one.
-pub type Cents = Int where -20_000 <= it <= 20_000
-
-// A pitch, and the gap before it.
-pub data Span {
-  pitch: Cents,
-  // Each of the gap's withheld estimates counts as their mean, so that a gap of any length takes
-  // the same room. With none, that mean is the pitch.
-  withheld: Size,
-  withheld_mean: Cents,
-  // How many of the gap's blocks have no estimate to go by. A break's are only counted up to a
-  // pause.
-  missed: Size = 0,
-}
-
-pub spec fn Span.is_above(self, cents: Int) -> Bool { @pitch > cents and @withheld_mean > cents }
-pub spec fn Span.is_below(self, cents: Int) -> Bool { @pitch < cents and @withheld_mean < cents }
+import ./span { Span }
 
 // The rules, in terms of a list of all the spans. They share no function or constant with the code.
 
@@ -76,13 +61,6 @@ pub spec fn cents_between(spans: [Span], first: Int, end: Int) -> Int {
     (if first <= span.pitch < end { Int(span.pitch) } else { 0 })
       + (if first <= span.withheld_mean < end { span.withheld * span.withheld_mean } else { 0 })
   })
-}
-
-// Halves are rounded away from zero.
-pub spec fn mean_of(total: Int, count: Int) -> Int {
-  if count <= 0 { return 0 }
-  distance = (2 * total.abs() + count) / (2 * count)
-  if total < 0 { -distance } else { distance }
 }
 
 // A pitch that's further than this from the median is a slip, and isn't kept.
@@ -167,14 +145,6 @@ pub fn Tally.add(edit self, span: Span) {
   @weights[at] += 1
   @weights[withheld_at] += span.withheld
   @added = proof_only(@added + [span])
-}
-
-// Only a faulty logarithm could get here, but the prover can't follow one.
-pub fn out_of_range() -> never { panic("a pitch's cents are outside the singer's range") }
-
-// Even with the shortest blocks, a count of them lasts for 200,000 years.
-pub fn increased(count: Size, more: Size) -> Size {
-  Size.of(count + more) else panic("a count is full")
 }
 
 fn Tally.remove_oldest(edit self, span: Span) {
@@ -269,19 +239,6 @@ fn Tally.median_index(self) -> Size {
   }
 
   i
-}
-
-// Halves are rounded away from zero.
-pub fn rounded_mean(total: i128, count: Size) -> Cents {
-  require count > 0, -20_000 * i128(count) <= total <= 20_000 * i128(count)
-
-  // The mean is within half a cent of the result, and on the side of zero if it's that far.
-  claim -count <= 2 * (total - result * count) <= count
-  claim if 2 * (total - result * count) == count { total < 0 }
-  claim if 2 * (total - result * count) == -count { total > 0 }
-  claim result == mean_of(total, count)
-
-  Int((2 * total + if total < 0 { -count } else { count }) / (2 * count))
 }
 
 // A tally of just the latest spans.

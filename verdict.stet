@@ -1,8 +1,12 @@
 // Sums up the blocks of one note, and gives the verdict on it.
 
+import ./cents { Cents, out_of_range }
+import ./count { increased }
 import ./gap { Gap, Sound, spans_in }
 import ./held { Held, is_drift_of, without_ending }
-import ./tally { Center, Cents, Span, center_of, increased, kept_of, out_of_range }
+import ./span { Span }
+import ./tally { Center, center_of, kept_of }
+import ./times { Times }
 
 // How many cents a center may be from the target, and still be in tune.
 pub type Tolerance = Int where 1 <= it <= 50
@@ -52,33 +56,6 @@ export fn Verdict.intonation(self) -> Intonation? {
     :resting | :too_short | :no_pitch_in_range | :unclear => none
     :wrong_note(sung) | :flat(sung) | :sharp(sung) | :in_tune(sung) => sung
   }
-}
-
-// The rules' times, as counts of blocks.
-pub data Times { pause: Size, entry: Size, ending: Size, shortest: Size, second: Size }
-  where ending > 0 and second > 0
-
-pub fn Times.of(sample_rate: Size, block_size: Size) -> Times {
-  require sample_rate > 0, block_size > 0
-
-  claim is_fewest(result.pause, block_size, sample_rate, tenths: 1)
-  claim is_fewest(result.entry, block_size, sample_rate, tenths: 2)
-  claim is_fewest(result.ending, block_size, sample_rate, tenths: 2)
-  claim is_fewest(result.shortest, block_size, sample_rate, tenths: 7)
-  claim is_fewest(result.second, block_size, sample_rate, tenths: 10)
-
-  Times {
-    pause: sample_rate.ceil_div(10 * block_size),
-    entry: sample_rate.ceil_div(5 * block_size),
-    ending: sample_rate.ceil_div(5 * block_size),
-    shortest: (7 * sample_rate).ceil_div(10 * block_size),
-    second: sample_rate.ceil_div(block_size),
-  }
-}
-
-// These are the fewest blocks that last so many tenths of a second.
-pub spec fn is_fewest(blocks: Int, block_size: Int, sample_rate: Int, tenths: Int) -> Bool {
-  10 * (blocks - 1) * block_size < tenths * sample_rate <= 10 * blocks * block_size
 }
 
 // The rules, in terms of all of a note's sounds. The code keeps only a summary of those.
