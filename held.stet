@@ -1,11 +1,13 @@
 // Sums up the pitches that follow a note's entry, and leaves out its ending.
 
 import ./cents { Cents, out_of_range }
+import ./center { Center, center_of }
 import ./count { increased }
 import ./queue { Queue }
 import ./span { Span }
-import ./tally { Center, Tally, Window, center_of }
+import ./tally { Tally }
 import ./times { Times }
+import ./window { Window }
 
 // The rules, in terms of a list of the spans. They share no function with the code.
 

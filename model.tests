@@ -1,6 +1,7 @@
 // The rules for verdicts and levels, written plainly from the tickets' words, for the tests of
 // other modules.
 
+import ./center { Center }
 import ./gap { Sound }
 import ./span { Span }
 import ./verdict { Intonation, Verdict }
@@ -38,21 +39,30 @@ fn near_median(spans: [Span], cents: [Int]) -> List<Int> {
 }
 
 // Returns the pitches that are within 300 cents of their median.
-pub fn kept_of(spans: [Span]) -> List<Int> {
-  near_median(spans, spans.map(span => Int(span.pitch)))
-}
+fn kept_of(spans: [Span]) -> List<Int> { near_median(spans, spans.map(span => Int(span.pitch))) }
 
 // Returns the cents of each block that counts toward the center.
-pub fn counted_in(spans: [Span]) -> List<Int> {
+fn counted_in(spans: [Span]) -> List<Int> {
   withheld = spans.flat_map(span => List.filled(span.withheld, Int(span.withheld_mean)))
   kept_of(spans) + near_median(spans, withheld)
 }
 
-pub fn center_of(spans: [Span]) -> Int { mean_of(counted_in(spans)) }
+fn center_of(spans: [Span]) -> Int { mean_of(counted_in(spans)) }
 
-pub fn swing_of(spans: [Span]) -> Int {
+fn swing_of(spans: [Span]) -> Int {
   center = center_of(spans)
   mean_of(kept_of(spans).map(pitch => (pitch - center).abs()))
+}
+
+pub fn center_for(spans: [Span]) -> Center? {
+  if spans.is_empty() { return none }
+  Center {
+    cents: center_of(spans),
+    counted: counted_in(spans).size,
+    kept: kept_of(spans).size,
+    swing: swing_of(spans),
+    missed: spans.sum(span => span.missed),
+  }
 }
 
 fn mean_of(cents: [Int]) -> Int {

@@ -2,89 +2,16 @@
 
 part proofs/tally
 
-import ./cents { Cents, mean_of, out_of_range, rounded_mean }
+import ./cents { Cents, out_of_range, rounded_mean }
+import ./center {
+  Center, between, blocks_between, cents_between, count_below, distance_of, is_median, kept_of,
+  median_of, missed_in, pitches_of, sums_are_bounded,
+}
 import ./count { increased }
-import ./queue { Queue }
 import ./span { Span }
-
-// The rules, in terms of a list of all the spans. They share no function or constant with the code.
-
-pub spec fn pitches_of(spans: [Span]) -> [Int] { spans.map(span => Int(span.pitch)) }
-
-// Under half of the pitches are below the median, and at least half are at or below it. So of two
-// middle ones, it's the lower.
-pub spec fn is_median(pitches: [Int], cents: Int) -> Bool {
-  2 * count_below(pitches, cents) < pitches.size <= 2 * count_below(pitches, cents + 1)
-}
-
-pub spec fn count_below(pitches: [Int], end: Int) -> Int { pitches.count(pitch => pitch < end) }
-
-pub spec fn median_of(spans: [Span]) -> Int {
-  pitches = pitches_of(spans)
-  pitches.filter(pitch => is_median(pitches, pitch)).first() else 0
-}
-
-pub spec fn kept_of(spans: [Span]) -> [Int] {
-  pitches_of(spans).filter(pitch => median_of(spans) - 300 <= pitch <= median_of(spans) + 300)
-}
-
-// How many blocks count toward the center. They're the pitches and the withheld estimates that are
-// within 300 cents of the median.
-pub spec fn counted_in(spans: [Span]) -> Int {
-  blocks_between(spans, median_of(spans) - 300, median_of(spans) + 301)
-}
-
-pub spec fn center_of(spans: [Span]) -> Int {
-  mean_of(cents_between(spans, median_of(spans) - 300, median_of(spans) + 301), counted_in(spans))
-}
-
-// How far the kept pitches are from the center, on average.
-pub spec fn swing_of(spans: [Span]) -> Int {
-  mean_of(distance_of(kept_of(spans), center_of(spans)), kept_of(spans).size)
-}
-
-pub spec fn distance_of(pitches: [Int], center: Int) -> Int {
-  pitches.sum(pitch => (pitch - center).abs())
-}
-
-pub spec fn missed_in(spans: [Span]) -> Int { spans.sum(span => span.missed) }
-
-pub spec fn blocks_between(spans: [Span], first: Int, end: Int) -> Int {
-  spans.sum(span => {
-    (if first <= span.pitch < end { 1 } else { 0 })
-      + (if first <= span.withheld_mean < end { Int(span.withheld) } else { 0 })
-  })
-}
-
-pub spec fn cents_between(spans: [Span], first: Int, end: Int) -> Int {
-  spans.sum(span => {
-    (if first <= span.pitch < end { Int(span.pitch) } else { 0 })
-      + (if first <= span.withheld_mean < end { span.withheld * span.withheld_mean } else { 0 })
-  })
-}
 
 // A pitch that's further than this from the median is a slip, and isn't kept.
 const widest_kept = 300
-
-pub data Center {
-  // The mean of the blocks that count.
-  cents: Cents,
-  // How many blocks count, and how many of those are pitches.
-  counted: Size,
-  kept: Size,
-  // How far those pitches are from the mean, on average.
-  swing: Cents,
-  // How many blocks the gaps missed.
-  missed: Size,
-}
-
-pub spec fn Center.is_of(self, spans: [Span]) -> Bool {
-  @cents == center_of(spans)
-    and @counted == counted_in(spans)
-    and @kept == kept_of(spans).size
-    and @swing == swing_of(spans)
-    and @missed == missed_in(spans)
-}
 
 // `counts[i]` is how many pitches are at `lowest + i` cents. `weights[i]` is how many blocks are,
 // with the withheld estimates too.
@@ -147,10 +74,11 @@ pub fn Tally.add(edit self, span: Span) {
   @added = proof_only(@added + [span])
 }
 
-fn Tally.remove_oldest(edit self, span: Span) {
-  proved require @added.size > 0 and @added[0] == span
+// A tally doesn't keep its spans, so the caller has to say which was the oldest.
+pub fn Tally.remove_oldest(edit self, span: Span) {
+  proved require @spans().size > 0 and @spans()[0] == span
 
-  claim @added == (old @added)[1..]
+  claim @spans() == (old self).spans()[1..]
   claim never panics
 
   @blocks -= 1 + span.withheld
@@ -239,45 +167,4 @@ fn Tally.median_index(self) -> Size {
   }
 
   i
-}
-
-// A tally of just the latest spans.
-pub type Window { tally: Tally, queue: Queue }
-  claim @queue.spans() == @tally.added
-
-pub spec fn Window.spans(self) -> [Span] { @tally.added }
-pub spec fn Window.capacity(self) -> Int { @queue.capacity() }
-
-pub fn Window.new(width: Size, capacity: Size) -> Window {
-  require capacity > 0
-
-  claim result.spans().size == 0 and result.capacity() == capacity
-
-  Window { tally: Tally.new(width), queue: Queue.new(capacity) }
-}
-
-pub fn Window.restart(edit self, lowest: Cents) {
-  claim @spans().size == 0 and @capacity() == (old self).capacity()
-
-  @tally.restart(lowest)
-  @queue.clear()
-}
-
-// Adds a span, in place of the oldest one if the window is full.
-pub fn Window.add(edit self, span: Span) {
-  spec before = (old self).spans()
-
-  claim @spans() == (if before.size == @capacity() { before[1..] } else { before }) + [span]
-  claim @capacity() == (old self).capacity()
-  claim never panics except [out_of_range, increased]
-
-  if @queue.push(span) is some(oldest) { @tally.remove_oldest(oldest) }
-  @tally.add(span)
-}
-
-pub fn Window.center(self) -> Center? {
-  claim (result is none) == (@spans().size == 0)
-  claim if result is some(center) { center.cents == center_of(@spans()) }
-
-  @tally.center()
 }

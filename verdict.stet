@@ -1,11 +1,11 @@
 // Sums up the blocks of one note, and gives the verdict on it.
 
 import ./cents { Cents, out_of_range }
+import ./center { Center, center_is_among, center_of, counted_in, kept_of, missed_in, swing_of }
 import ./count { increased }
 import ./gap { Gap, Sound, spans_in }
 import ./held { Held, is_drift_of, without_ending }
 import ./span { Span }
-import ./tally { Center, center_of, kept_of }
 import ./times { Times }
 
 // How many cents a center may be from the target, and still be in tune.
@@ -80,7 +80,7 @@ pub spec fn is_verdict_on(sounds: [Sound], times: Times, tolerance: Int, verdict
 }
 
 pub spec fn misses_its_swing(held: [Span]) -> Bool {
-  tally.missed_in(held) * tally.swing_of(held) > 4 * tally.counted_in(held)
+  missed_in(held) * swing_of(held) > 4 * counted_in(held)
 }
 
 pub spec fn held_in(sounds: [Sound], times: Times) -> [Span] {
@@ -184,10 +184,10 @@ pub proof fn verdict_is_fair(
   claim if held.all(span => span.is_below(-tolerance)) { verdict is :flat(_) | :wrong_note(_) }
   claim if held.all(span => span.is_above(tolerance)) { verdict is :sharp(_) | :wrong_note(_) }
 
-  tally.center_is_among(held, -tolerance)
-  tally.center_is_among(held, tolerance)
-  tally.center_is_among(held, -tolerance - 1)
-  tally.center_is_among(held, tolerance + 1)
+  center_is_among(held, -tolerance)
+  center_is_among(held, tolerance)
+  center_is_among(held, -tolerance - 1)
+  center_is_among(held, tolerance + 1)
 }
 
 // Two notes that differ only in their endings never get different centers or drifts. An ending has

@@ -20,10 +20,6 @@ proof fn kept_around(spans: [Span], median: Int) {
   prove pitches.has(median)
 }
 
-spec fn between(pitches: [Int], first: Int, end: Int) -> [Int] {
-  pitches.filter(pitch => first <= pitch < end)
-}
-
 proof fn none_between(spans: [Span], first: Int) {
   claim between(pitches_of(spans), first, first).size == 0
   claim blocks_between(spans, first, first) == 0 and cents_between(spans, first, first) == 0
@@ -50,16 +46,6 @@ proof fn one_cent_further(pitches: [Int], first: Int, end: Int, center: Int) {
     == distance_of(between(pitches, first, end), center) + count * (end - center).abs()
 }
 
-proof fn sums_are_bounded(spans: [Span], first: Int, end: Int) {
-  spec blocks = blocks_between(spans, first, end)
-
-  claim between(pitches_of(spans), first, end).size
-    <= blocks
-    <= spans.sum(span => 1 + span.withheld)
-  claim first * blocks <= cents_between(spans, first, end) <= end * blocks
-  claim -20_000 * blocks <= cents_between(spans, first, end) <= 20_000 * blocks
-}
-
 // It makes no difference that the room for pitches ends within 300 cents of their median.
 proof fn same_between(spans: [Span], first: Int, end: Int, median: Int) {
   require every span in spans {
@@ -72,23 +58,4 @@ proof fn same_between(spans: [Span], first: Int, end: Int, median: Int) {
   claim between(pitches, first, end) == between(pitches, median - 300, median + 301)
   claim blocks_between(spans, first, end) == blocks_between(spans, median - 300, median + 301)
   claim cents_between(spans, first, end) == cents_between(spans, median - 300, median + 301)
-}
-
-// A center is never beyond all that was heard.
-pub proof fn center_is_among(spans: [Span], bound: Int) {
-  require kept_of(spans).size > 0
-
-  claim if spans.all(span => span.is_above(bound - 1)) { center_of(spans) >= bound }
-  claim if spans.all(span => span.is_below(bound + 1)) { center_of(spans) <= bound }
-
-  sums_are_bounded(spans, median_of(spans) - 300, median_of(spans) + 301)
-  total_is_among(spans, median_of(spans) - 300, median_of(spans) + 301, bound)
-}
-
-proof fn total_is_among(spans: [Span], first: Int, end: Int, bound: Int) {
-  spec total = cents_between(spans, first, end)
-  spec blocks = blocks_between(spans, first, end)
-
-  claim if spans.all(span => span.is_above(bound - 1)) { total >= bound * blocks }
-  claim if spans.all(span => span.is_below(bound + 1)) { total <= bound * blocks }
 }
