@@ -6,23 +6,24 @@ import ./cents { Cents, mean_of }
 import ./span { Span }
 
 pub data Center {
-  // The mean of the blocks that count.
+  // The mean of the estimates that count.
   cents: Cents,
-  // How many blocks count, and how many of those are pitches.
-  counted: Size,
-  kept: Size,
-  // How far those pitches are from the mean, on average.
+  // How many pitches are within 300 cents of their median. The others are slips.
+  kept_pitches: Size,
+  // How many estimates count. They're the kept pitches, and the withheld ones that are as near.
+  counted_estimates: Size,
+  // How far the kept pitches are from the mean, on average.
   swing: Cents,
   // How many blocks the gaps missed.
-  missed: Size,
+  missed_blocks: Size,
 }
 
 pub spec fn Center.is_of(self, spans: [Span]) -> Bool {
   @cents == center_of(spans)
-    and @counted == counted_in(spans)
-    and @kept == kept_of(spans).size
+    and @counted_estimates == counted_estimates_in(spans)
+    and @kept_pitches == kept_pitches_in(spans).size
     and @swing == swing_of(spans)
-    and @missed == missed_in(spans)
+    and @missed_blocks == missed_blocks_in(spans)
 }
 
 // The rules, in terms of a list of all the spans. They share no function or constant with the code.
@@ -42,32 +43,35 @@ pub spec fn median_of(spans: [Span]) -> Int {
   pitches.filter(pitch => is_median(pitches, pitch)).first() else 0
 }
 
-pub spec fn kept_of(spans: [Span]) -> [Int] {
+pub spec fn kept_pitches_in(spans: [Span]) -> [Int] {
   pitches_of(spans).filter(pitch => median_of(spans) - 300 <= pitch <= median_of(spans) + 300)
 }
 
-// How many blocks count toward the center. They're the pitches and the withheld estimates that are
+// How many estimates count toward the center. They're the pitches and the withheld ones that are
 // within 300 cents of the median.
-pub spec fn counted_in(spans: [Span]) -> Int {
-  blocks_between(spans, median_of(spans) - 300, median_of(spans) + 301)
+pub spec fn counted_estimates_in(spans: [Span]) -> Int {
+  estimates_between(spans, median_of(spans) - 300, median_of(spans) + 301)
 }
 
 pub spec fn center_of(spans: [Span]) -> Int {
-  mean_of(cents_between(spans, median_of(spans) - 300, median_of(spans) + 301), counted_in(spans))
+  mean_of(
+    cents_between(spans, median_of(spans) - 300, median_of(spans) + 301),
+    counted_estimates_in(spans),
+  )
 }
 
 // How far the kept pitches are from the center, on average.
 pub spec fn swing_of(spans: [Span]) -> Int {
-  mean_of(distance_of(kept_of(spans), center_of(spans)), kept_of(spans).size)
+  mean_of(distance_of(kept_pitches_in(spans), center_of(spans)), kept_pitches_in(spans).size)
 }
 
 pub spec fn distance_of(pitches: [Int], center: Int) -> Int {
   pitches.sum(pitch => (pitch - center).abs())
 }
 
-pub spec fn missed_in(spans: [Span]) -> Int { spans.sum(span => span.missed) }
+pub spec fn missed_blocks_in(spans: [Span]) -> Int { spans.sum(span => span.missed) }
 
-pub spec fn blocks_between(spans: [Span], first: Int, end: Int) -> Int {
+pub spec fn estimates_between(spans: [Span], first: Int, end: Int) -> Int {
   spans.sum(span => {
     (if first <= span.pitch < end { 1 } else { 0 })
       + (if first <= span.withheld_mean < end { Int(span.withheld) } else { 0 })

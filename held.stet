@@ -37,7 +37,7 @@ pub type Held {
   claim @latest.capacity() == @times.ending and @last_second.capacity() == @times.second
   claim @latest.spans() == @added[max(@added.size - @times.ending, 0)..]
   claim @earlier.spans() == @added[..max(@added.size - @times.ending, 0)]
-  claim @last_second.spans() == @earlier.spans()[max(@earlier.size - @times.second, 0)..]
+  claim @last_second.spans() == @earlier.spans()[max(@earlier.pitch_count - @times.second, 0)..]
 
 // These include the ending.
 pub spec fn Held.spans(self) -> [Span] { @added }
@@ -79,7 +79,7 @@ pub fn Held.add(edit self, span: Span) {
   @added = proof_only(@added + [span])
 }
 
-fn Held.has_ending(self) -> Bool { @first_second.size == @times.second }
+fn Held.has_ending(self) -> Bool { @first_second.pitch_count == @times.second }
 
 // How many pitches are left out as the ending.
 pub fn Held.ending_size(self) -> Size {
@@ -92,7 +92,7 @@ pub fn Held.center(self) -> Center? {
   spec held = without_ending(@spans(), @times)
 
   claim (result is none) == (held.size == 0)
-  claim if result is some(center) { center.is_of(held) and center.kept > 0 }
+  claim if result is some(center) { center.is_of(held) and center.kept_pitches > 0 }
 
   if @has_ending() { @earlier.center() } else { @first_second.center() }
 }
@@ -100,7 +100,7 @@ pub fn Held.center(self) -> Center? {
 pub fn Held.drift(self) -> Int? {
   claim is_drift_of(without_ending(@spans(), @times), @times, result)
 
-  if @earlier.size < 2 * @times.second { return none }
+  if @earlier.pitch_count < 2 * @times.second { return none }
   first = try @first_second.center()
   last = try @last_second.center()
   last.cents - first.cents

@@ -39,29 +39,31 @@ fn near_median(spans: [Span], cents: [Int]) -> List<Int> {
 }
 
 // Returns the pitches that are within 300 cents of their median.
-fn kept_of(spans: [Span]) -> List<Int> { near_median(spans, spans.map(span => Int(span.pitch))) }
-
-// Returns the cents of each block that counts toward the center.
-fn counted_in(spans: [Span]) -> List<Int> {
-  withheld = spans.flat_map(span => List.filled(span.withheld, Int(span.withheld_mean)))
-  kept_of(spans) + near_median(spans, withheld)
+fn kept_pitches_in(spans: [Span]) -> List<Int> {
+  near_median(spans, spans.map(span => Int(span.pitch)))
 }
 
-fn center_of(spans: [Span]) -> Int { mean_of(counted_in(spans)) }
+// Returns each estimate that counts toward the center.
+fn counted_estimates_in(spans: [Span]) -> List<Int> {
+  withheld = spans.flat_map(span => List.filled(span.withheld, Int(span.withheld_mean)))
+  kept_pitches_in(spans) + near_median(spans, withheld)
+}
+
+fn center_of(spans: [Span]) -> Int { mean_of(counted_estimates_in(spans)) }
 
 fn swing_of(spans: [Span]) -> Int {
   center = center_of(spans)
-  mean_of(kept_of(spans).map(pitch => (pitch - center).abs()))
+  mean_of(kept_pitches_in(spans).map(pitch => (pitch - center).abs()))
 }
 
 pub fn center_for(spans: [Span]) -> Center? {
   if spans.is_empty() { return none }
   Center {
     cents: center_of(spans),
-    counted: counted_in(spans).size,
-    kept: kept_of(spans).size,
+    counted_estimates: counted_estimates_in(spans).size,
+    kept_pitches: kept_pitches_in(spans).size,
     swing: swing_of(spans),
-    missed: spans.sum(span => span.missed),
+    missed_blocks: spans.sum(span => span.missed),
   }
 }
 
@@ -80,12 +82,14 @@ pub fn verdict_on(sounds: [Sound], sample_rate: Int, block_size: Int, tolerance:
   sounding = sounds.count(sound => sound is not :silent)
   if sounding == 0 { return :resting }
   if sounding < blocks_in(700, sample_rate, block_size) { return :too_short }
-  if F64(kept_of(held).size + ending) < F64(sounding) / 4.0 {
+  if F64(kept_pitches_in(held).size + ending) < F64(sounding) / 4.0 {
     unvoiced = sounds.count(sound => sound is :unvoiced)
     return if F64(unvoiced) > F64(sounding) / 2.0 { :no_pitch_in_range } else { :unclear }
   }
 
-  if held.sum(span => span.missed) * swing_of(held) > 4 * counted_in(held).size { return :unclear }
+  if held.sum(span => span.missed) * swing_of(held) > 4 * counted_estimates_in(held).size {
+    return :unclear
+  }
 
   drift: Int? = if held.size >= 2 * second {
     center_of(held.last_items(second)) - center_of(held.first_items(second))

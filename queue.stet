@@ -7,16 +7,16 @@ pub type Queue {
   ring: List<Span>,
   next: Size = 0,
   pub readonly size: Size = 0,
-  kept: ProofOnly<List<Span>> = proof_only([]),
+  contents: ProofOnly<List<Span>> = proof_only([]),
 } where next < ring.size
-  claim @size == @kept.size and @size <= @ring.size
-  claim every i, span in @kept {
+  claim @size == @contents.size and @size <= @ring.size
+  claim every i, span in @contents {
     at = @next - @size + i
     span == @ring[if at < 0 { at + @ring.size } else { at }]
   }
 
 // The oldest is first.
-pub spec fn Queue.spans(self) -> [Span] { @kept }
+pub spec fn Queue.spans(self) -> [Span] { @contents }
 
 pub spec fn Queue.capacity(self) -> Int { @ring.size }
 
@@ -32,7 +32,7 @@ pub fn Queue.clear(edit self) {
   claim @spans().size == 0 and @capacity() == (old self).capacity()
 
   @size = 0
-  @kept = proof_only([])
+  @contents = proof_only([])
 }
 
 // Adds a span. If the queue was full, it returns the oldest one, which has made way.
@@ -48,6 +48,6 @@ pub fn Queue.push(edit self, span: Span) -> Span? {
   if oldest is none { @size += 1 }
   @ring[@next] = span
   @next = if @next + 1 < @ring.size { @next + 1 } else { 0 }
-  @kept = proof_only((if oldest is none { before } else { before[1..] }) + [span])
+  @contents = proof_only((if oldest is none { before } else { before[1..] }) + [span])
   oldest
 }

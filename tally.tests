@@ -10,7 +10,7 @@ fn tallied(spans: [Span]) -> Center? {
 
 fn center_and_kept(pitches: [Int]) -> (Int, Int)? {
   center = try tallied(pitches.map(pitch => alone(pitch)))
-  (center.cents, center.kept)
+  (center.cents, center.kept_pitches)
 }
 
 test "a mean's halves are rounded away from zero" {
@@ -31,9 +31,9 @@ test "of two middle pitches, the median is the lower" {
 
 test "withheld estimates count toward the mean, but not toward the median or the kept pitches" {
   expect tallied(spans_of([(0, 3, 300, 2)]))
-    == Center { cents: 225, counted: 4, kept: 1, swing: 225, missed: 2 }
+    == Center { cents: 225, counted_estimates: 4, kept_pitches: 1, swing: 225, missed_blocks: 2 }
   expect tallied(spans_of([(0, 3, 301, 2)]))
-    == Center { cents: 0, counted: 1, kept: 1, swing: 0, missed: 2 }
+    == Center { cents: 0, counted_estimates: 1, kept_pitches: 1, swing: 0, missed_blocks: 2 }
 }
 
 test "a tally agrees with a sorted list" (drawn: List<Drawn>) {

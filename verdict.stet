@@ -1,7 +1,10 @@
 // Sums up the blocks of one note, and gives the verdict on it.
 
 import ./cents { Cents, out_of_range }
-import ./center { Center, center_is_among, center_of, counted_in, kept_of, missed_in, swing_of }
+import ./center {
+  Center, center_is_among, center_of, counted_estimates_in, kept_pitches_in, missed_blocks_in,
+  swing_of,
+}
 import ./count { increased }
 import ./gap { Gap, Sound, spans_in }
 import ./held { Held, is_drift_of, without_ending }
@@ -65,7 +68,7 @@ pub spec fn is_verdict_on(sounds: [Sound], times: Times, tolerance: Int, verdict
   if sounding == 0 { return verdict is :resting }
   if sounding < times.shortest { return verdict is :too_short }
   ending = after_entry(sounds, times).size - held.size
-  kept = kept_of(held).size
+  kept = kept_pitches_in(held).size
   if kept == 0 or 4 * (kept + ending) < sounding {
     is_mostly_unvoiced = 2 * sounds.count(sound => sound is :unvoiced) > sounding
     return if is_mostly_unvoiced { verdict is :no_pitch_in_range } else { verdict is :unclear }
@@ -80,7 +83,7 @@ pub spec fn is_verdict_on(sounds: [Sound], times: Times, tolerance: Int, verdict
 }
 
 pub spec fn misses_its_swing(held: [Span]) -> Bool {
-  missed_in(held) * swing_of(held) > 4 * counted_in(held)
+  missed_blocks_in(held) * swing_of(held) > 4 * counted_estimates_in(held)
 }
 
 pub spec fn held_in(sounds: [Sound], times: Times) -> [Span] {
@@ -151,7 +154,9 @@ pub fn Summary.verdict(self, tolerance: Tolerance) -> Verdict {
   center = @clear_center()
     else return if 2 * @unvoiced > @sounding { :no_pitch_in_range } else { :unclear }
 
-  if i128(center.missed) * center.swing > largest_skew * center.counted { return :unclear }
+  if i128(center.missed_blocks) * center.swing > largest_skew * center.counted_estimates {
+    return :unclear
+  }
 
   sung = Intonation { center: center.cents, drift: @held.drift() }
   if sung.center.abs() > wrong_note_cents { return :wrong_note(sung) }
@@ -162,7 +167,7 @@ pub fn Summary.verdict(self, tolerance: Tolerance) -> Verdict {
 // Returns none if the kept pitches and the ending's number under a quarter of the sounding blocks.
 fn Summary.clear_center(self) -> Center? {
   center = try @held.center()
-  if 4 * (center.kept + @held.ending_size()) < @sounding { none } else { center }
+  if 4 * (center.kept_pitches + @held.ending_size()) < @sounding { none } else { center }
 }
 
 // A singer who stays within the tolerance isn't blamed, and one who stays outside it isn't passed

@@ -2,23 +2,23 @@
 
 part of center
 
-pub spec fn between(pitches: [Int], first: Int, end: Int) -> [Int] {
+pub spec fn pitches_between(pitches: [Int], first: Int, end: Int) -> [Int] {
   pitches.filter(pitch => first <= pitch < end)
 }
 
 pub proof fn sums_are_bounded(spans: [Span], first: Int, end: Int) {
-  spec blocks = blocks_between(spans, first, end)
+  spec estimates = estimates_between(spans, first, end)
 
-  claim between(pitches_of(spans), first, end).size
-    <= blocks
+  claim pitches_between(pitches_of(spans), first, end).size
+    <= estimates
     <= spans.sum(span => 1 + span.withheld)
-  claim first * blocks <= cents_between(spans, first, end) <= end * blocks
-  claim -20_000 * blocks <= cents_between(spans, first, end) <= 20_000 * blocks
+  claim first * estimates <= cents_between(spans, first, end) <= end * estimates
+  claim -20_000 * estimates <= cents_between(spans, first, end) <= 20_000 * estimates
 }
 
 // A center is never beyond all that was heard.
 pub proof fn center_is_among(spans: [Span], bound: Int) {
-  require kept_of(spans).size > 0
+  require kept_pitches_in(spans).size > 0
 
   claim if spans.all(span => span.is_above(bound - 1)) { center_of(spans) >= bound }
   claim if spans.all(span => span.is_below(bound + 1)) { center_of(spans) <= bound }
@@ -29,8 +29,8 @@ pub proof fn center_is_among(spans: [Span], bound: Int) {
 
 proof fn total_is_among(spans: [Span], first: Int, end: Int, bound: Int) {
   spec total = cents_between(spans, first, end)
-  spec blocks = blocks_between(spans, first, end)
+  spec estimates = estimates_between(spans, first, end)
 
-  claim if spans.all(span => span.is_above(bound - 1)) { total >= bound * blocks }
-  claim if spans.all(span => span.is_below(bound + 1)) { total <= bound * blocks }
+  claim if spans.all(span => span.is_above(bound - 1)) { total >= bound * estimates }
+  claim if spans.all(span => span.is_below(bound + 1)) { total <= bound * estimates }
 }

@@ -14,15 +14,15 @@ proof fn kept_around(spans: [Span], median: Int) {
   spec pitches = pitches_of(spans)
 
   claim median_of(spans) == median
-  claim kept_of(spans) == between(pitches, median - 300, median + 301)
-  claim kept_of(spans).size > 0
+  claim kept_pitches_in(spans) == pitches_between(pitches, median - 300, median + 301)
+  claim kept_pitches_in(spans).size > 0
 
   prove pitches.has(median)
 }
 
 proof fn none_between(spans: [Span], first: Int) {
-  claim between(pitches_of(spans), first, first).size == 0
-  claim blocks_between(spans, first, first) == 0 and cents_between(spans, first, first) == 0
+  claim pitches_between(pitches_of(spans), first, first).size == 0
+  claim estimates_between(spans, first, first) == 0 and cents_between(spans, first, first) == 0
 }
 
 proof fn one_cent_wider(spans: [Span], first: Int, end: Int) {
@@ -30,11 +30,12 @@ proof fn one_cent_wider(spans: [Span], first: Int, end: Int) {
 
   spec pitches = pitches_of(spans)
   spec count = pitches.count(pitch => pitch == end)
-  spec weight = blocks_between(spans, end, end + 1)
+  spec estimates = estimates_between(spans, end, end + 1)
 
-  claim between(pitches, first, end + 1).size == between(pitches, first, end).size + count
-  claim blocks_between(spans, first, end + 1) == blocks_between(spans, first, end) + weight
-  claim cents_between(spans, first, end + 1) == cents_between(spans, first, end) + weight * end
+  claim pitches_between(pitches, first, end + 1).size
+    == pitches_between(pitches, first, end).size + count
+  claim estimates_between(spans, first, end + 1) == estimates_between(spans, first, end) + estimates
+  claim cents_between(spans, first, end + 1) == cents_between(spans, first, end) + estimates * end
 }
 
 proof fn one_cent_further(pitches: [Int], first: Int, end: Int, center: Int) {
@@ -42,8 +43,8 @@ proof fn one_cent_further(pitches: [Int], first: Int, end: Int, center: Int) {
 
   spec count = pitches.count(pitch => pitch == end)
 
-  claim distance_of(between(pitches, first, end + 1), center)
-    == distance_of(between(pitches, first, end), center) + count * (end - center).abs()
+  claim distance_of(pitches_between(pitches, first, end + 1), center)
+    == distance_of(pitches_between(pitches, first, end), center) + count * (end - center).abs()
 }
 
 // It makes no difference that the room for pitches ends within 300 cents of their median.
@@ -55,7 +56,7 @@ proof fn same_between(spans: [Span], first: Int, end: Int, median: Int) {
 
   spec pitches = pitches_of(spans)
 
-  claim between(pitches, first, end) == between(pitches, median - 300, median + 301)
-  claim blocks_between(spans, first, end) == blocks_between(spans, median - 300, median + 301)
+  claim pitches_between(pitches, first, end) == pitches_between(pitches, median - 300, median + 301)
+  claim estimates_between(spans, first, end) == estimates_between(spans, median - 300, median + 301)
   claim cents_between(spans, first, end) == cents_between(spans, median - 300, median + 301)
 }
