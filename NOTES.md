@@ -20,7 +20,7 @@
 - A verdict's times are counts of blocks, rounded up. Each pitch, estimate and mean is rounded to whole cents, with halves away from zero.
 - The first 0.2 seconds of a note's pitches are its entry, and the rest are held. But once there's a second of those, the latest 0.2 seconds of them are its ending, and aren't held unless more follow.
 - The held pitches that are within 300 cents of their median, the lower of two middle ones, are kept.
-- A pitch's gap is the blocks since the last pitch, and goes with that pitch, as entry, held or ending. A `settling` block there has a withheld estimate if that's within 300 cents of the last pitch, and the gap misses any other block, even a silent one.
+- A pitch's gap is the blocks since the last pitch. The two make a span, and go together, as entry, held or ending. A `settling` block there has a withheld estimate if that's within 300 cents of the last pitch, and the gap misses any other block, even a silent one.
 - A gap that misses a tenth of a second in all is a break, and its estimates are left out. Those of any other gap each count as their mean, if that's within 300 cents of the median.
 - The center is the mean of the blocks that count, which are those estimates and the kept pitches. The swing is the mean distance of the kept pitches from it.
 - A block sounds unless it's silent, and the verdict is the first of these that applies.

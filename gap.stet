@@ -13,14 +13,18 @@ pub type Sound = silent | unvoiced | settling(Cents) | sung(Cents)
 
 // The rules, in terms of all of a note's sounds. They share no function or constant with the code.
 
-// Each pitch, with the gap before it. A gap that misses `pause` blocks is a break.
-pub spec fn spans_in(sounds: [Sound], pause: Size) -> [Span] {
+// Each pitch, with the gap before it. A gap that misses `shortest_break` blocks is a break.
+pub spec fn spans_in(sounds: [Sound], shortest_break: Size) -> [Span] {
   claim result.size == sounds.count(sound => sound is :sung(_))
 
   last = sounds.last() else return []
   before = sounds[..sounds.size - 1]
-  earlier = spans_in(before, pause)
-  if last is :sung(pitch) { earlier + [span_of(gap_after(before), pitch, pause)] } else { earlier }
+  earlier = spans_in(before, shortest_break)
+  if last is :sung(pitch) {
+    earlier + [span_of(gap_after(before), pitch, shortest_break)]
+  } else {
+    earlier
+  }
 }
 
 // The latest pitch, and of the blocks since then, the estimates that are within 300 cents of it and
@@ -41,9 +45,9 @@ pub spec fn gap_after(sounds: [Sound]) -> Heard {
 }
 
 // A listener would panic before it used any of these defaults.
-pub spec fn span_of(gap: Heard, pitch: Cents, pause: Size) -> Span {
-  missed = Size.of(min(gap.missed, pause)) else 0
-  if gap.missed >= pause or gap.withheld.size == 0 {
+pub spec fn span_of(gap: Heard, pitch: Cents, shortest_break: Size) -> Span {
+  missed = Size.of(min(gap.missed, shortest_break)) else 0
+  if gap.missed >= shortest_break or gap.withheld.size == 0 {
     return Span { pitch, withheld: 0, withheld_mean: pitch, missed }
   }
 
@@ -62,53 +66,55 @@ const widest_step = 300
 pub type Gap {
   // A gap that has missed this many blocks is a break. The singer comes in again after one, so its
   // estimates are left out, as those before their first pitch are.
-  pub readonly pause: Size,
+  pub readonly shortest_break: Size,
   last_pitch: Cents? = none,
   withheld: Size = 0,
   withheld_total: i128 = 0,
-  // This stops at `pause`. That's about half of a vibrato's cycle, and whole cycles even out, so a
-  // longer break can't skew a center any more.
+  // This stops at `shortest_break`. That's about half of a vibrato's cycle, and whole cycles even
+  // out, so a longer break can't skew a center any more.
   missed: Size = 0,
-  added: ProofOnly<List<Sound>> = proof_only([]),
+  // All of the note's sounds. The other fields sum up those that follow its latest pitch.
+  note: ProofOnly<List<Sound>> = proof_only([]),
 }
   claim -20_000 * @withheld <= @withheld_total <= 20_000 * @withheld
-  claim @last_pitch == gap_after(@added).pitch
-  claim @withheld == gap_after(@added).withheld.size
-  claim @withheld_total == gap_after(@added).withheld.sum()
-  claim @missed == min(gap_after(@added).missed, @pause)
+  claim @last_pitch == gap_after(@note).pitch
+  claim @withheld == gap_after(@note).withheld.size
+  claim @withheld_total == gap_after(@note).withheld.sum()
+  claim @missed == min(gap_after(@note).missed, @shortest_break)
 
-// All of the note's sounds, and not just the gap's.
-pub spec fn Gap.sounds(self) -> [Sound] { @added }
+pub spec fn Gap.note_so_far(self) -> [Sound] { @note }
 
-pub fn Gap.new(pause: Size) -> Gap {
-  claim result.sounds().size == 0 and result.pause == pause
+pub fn Gap.new(shortest_break: Size) -> Gap {
+  claim result.note_so_far().size == 0 and result.shortest_break == shortest_break
 
-  Gap { pause }
+  Gap { shortest_break }
 }
 
 // Returns the span that the sound ends, if it's a pitch. A new gap then starts.
 pub fn Gap.add(edit self, sound: Sound) -> Span? {
-  spec before = spans_in((old self).sounds(), old @pause)
+  spec before = spans_in((old self).note_so_far(), old @shortest_break)
 
-  claim @sounds() == (old self).sounds() + [sound] and @pause == old @pause
-  claim spans_in(@sounds(), @pause) == if result is some(span) { before + [span] } else { before }
+  claim @note_so_far() == (old self).note_so_far() + [sound]
+    and @shortest_break == old @shortest_break
+  claim spans_in(@note_so_far(), @shortest_break)
+    == if result is some(span) { before + [span] } else { before }
   claim never panics except [increased]
 
-  spec sounds = @added + [sound]
+  spec sounds = @note + [sound]
   match sound {
     :sung(pitch) => {
       span = @span_to(pitch)
-      self = Gap { pause: @pause, last_pitch: pitch, added: proof_only(sounds) }
+      self = Gap { shortest_break: @shortest_break, last_pitch: pitch, note: proof_only(sounds) }
       return span
     }
     :settling(cents) if @is_near(cents) => {
       @withheld = increased(@withheld, 1)
       @withheld_total += cents
     }
-    :silent | :unvoiced | :settling(_) => if @missed < @pause { @missed += 1 }
+    :silent | :unvoiced | :settling(_) => if @missed < @shortest_break { @missed += 1 }
   }
 
-  @added = proof_only(sounds)
+  @note = proof_only(sounds)
   none
 }
 
@@ -117,9 +123,9 @@ fn Gap.is_near(self, cents: Cents) -> Bool {
 }
 
 fn Gap.span_to(self, pitch: Cents) -> Span {
-  claim result == span_of(gap_after(@added), pitch, @pause)
+  claim result == span_of(gap_after(@note), pitch, @shortest_break)
 
-  if @missed == @pause or @withheld == 0 {
+  if @missed == @shortest_break or @withheld == 0 {
     return Span { pitch, withheld: 0, withheld_mean: pitch, missed: @missed }
   }
 
@@ -132,10 +138,10 @@ fn Gap.span_to(self, pitch: Cents) -> Span {
 }
 
 // Later sounds never change a span.
-pub proof fn spans_stay(sounds: [Sound], later: [Sound], pause: Size) {
-  spec spans = spans_in(sounds, pause)
+pub proof fn spans_stay(sounds: [Sound], later: [Sound], shortest_break: Size) {
+  spec spans = spans_in(sounds, shortest_break)
 
-  claim spans_in(sounds + later, pause)[..spans.size] == spans
+  claim spans_in(sounds + later, shortest_break)[..spans.size] == spans
 
-  if later.size > 0 { spans_stay(sounds, later[..later.size - 1], pause) }
+  if later.size > 0 { spans_stay(sounds, later[..later.size - 1], shortest_break) }
 }

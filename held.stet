@@ -1,4 +1,4 @@
-// Sums up the pitches that follow a note's entry, and leaves out its ending.
+// Sums up a note's held spans, which are those after its entry and before its ending.
 
 import ./cents { Cents, out_of_range }
 import ./center { Center, center_of }
@@ -39,12 +39,14 @@ pub type Held {
   claim @earlier.spans() == @added[..max(@added.size - @times.ending, 0)]
   claim @last_second.spans() == @earlier.spans()[max(@earlier.pitch_count - @times.second, 0)..]
 
-// These include the ending.
-pub spec fn Held.spans(self) -> [Span] { @added }
+// All that it has been given, of which the latest may be the ending.
+pub spec fn Held.with_ending(self) -> [Span] { @added }
+
+pub spec fn Held.spans(self) -> [Span] { without_ending(@added, @times) }
 
 // Makes room for pitches at `width` consecutive cents.
 pub fn Held.new(times: Times, width: Size) -> Held {
-  claim result.spans().size == 0 and result.times == times
+  claim result.with_ending().size == 0 and result.times == times
 
   Held {
     times,
@@ -57,7 +59,7 @@ pub fn Held.new(times: Times, width: Size) -> Held {
 
 // Forgets the pitches, and moves the room for them to start at `lowest`.
 pub fn Held.restart(edit self, lowest: Cents) {
-  claim @spans().size == 0 and @times == old @times
+  claim @with_ending().size == 0 and @times == old @times
 
   @first_second.restart(lowest)
   @latest.clear()
@@ -67,7 +69,7 @@ pub fn Held.restart(edit self, lowest: Cents) {
 }
 
 pub fn Held.add(edit self, span: Span) {
-  claim @spans() == (old self).spans() + [span] and @times == old @times
+  claim @with_ending() == (old self).with_ending() + [span] and @times == old @times
   claim never panics except [out_of_range, increased]
 
   if not @has_ending() { @first_second.add(span) }
@@ -83,22 +85,20 @@ fn Held.has_ending(self) -> Bool { @first_second.pitch_count == @times.second }
 
 // How many pitches are left out as the ending.
 pub fn Held.ending_size(self) -> Size {
-  claim result == @spans().size - without_ending(@spans(), @times).size
+  claim result == @with_ending().size - @spans().size
 
   if @has_ending() { @latest.size } else { 0 }
 }
 
 pub fn Held.center(self) -> Center? {
-  spec held = without_ending(@spans(), @times)
-
-  claim (result is none) == (held.size == 0)
-  claim if result is some(center) { center.is_of(held) and center.kept_pitches > 0 }
+  claim (result is none) == (@spans().size == 0)
+  claim if result is some(center) { center.is_of(@spans()) and center.kept_pitches > 0 }
 
   if @has_ending() { @earlier.center() } else { @first_second.center() }
 }
 
 pub fn Held.drift(self) -> Int? {
-  claim is_drift_of(without_ending(@spans(), @times), @times, result)
+  claim is_drift_of(@spans(), @times, result)
 
   if @earlier.pitch_count < 2 * @times.second { return none }
   first = try @first_second.center()

@@ -7,8 +7,8 @@ import ./span { Span }
 import ./verdict { Intonation, Verdict }
 
 // Returns each pitch, with the estimates since the last one that are within 300 cents of that. A
-// gap that misses `pause` blocks has none.
-pub fn spans_in(sounds: [Sound], pause: Int) -> List<Span> {
+// gap that misses `shortest_break` blocks has none.
+pub fn spans_in(sounds: [Sound], shortest_break: Int) -> List<Span> {
   var spans = List<Span>(), start = 0
   for end, sound in sounds {
     :sung(pitch) = sound else continue
@@ -19,8 +19,8 @@ pub fn spans_in(sounds: [Sound], pause: Int) -> List<Span> {
 
     missed = end - start - near.size
     spans.push(
-      if missed >= pause or near.is_empty() {
-        Span { pitch, withheld: 0, withheld_mean: pitch, missed: min(missed, pause) }
+      if missed >= shortest_break or near.is_empty() {
+        Span { pitch, withheld: 0, withheld_mean: pitch, missed: min(missed, shortest_break) }
       } else {
         Span { pitch, withheld: near.size, withheld_mean: mean_of(near), missed }
       }

@@ -1,16 +1,17 @@
-// The unit that a center is worked out from.
+// A span is one of a note's pitches, together with its gap, which is the blocks since the last
+// pitch. A gap goes wherever its pitch does, so the entry, the held part and the ending are each a
+// list of spans.
 
 import ./cents { Cents }
 
-// A pitch, and the gap before it.
 pub data Span {
   pitch: Cents,
   // Each of the gap's withheld estimates counts as their mean, so that a gap of any length takes
   // the same room. With none, that mean is the pitch.
   withheld: Size,
   withheld_mean: Cents,
-  // How many of the gap's blocks have no estimate to go by. A break's are only counted up to a
-  // pause.
+  // How many of the gap's blocks have no estimate to go by. A break counts as the shortest one,
+  // however long it is.
   missed: Size = 0,
 }
 

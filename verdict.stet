@@ -66,7 +66,7 @@ pub spec fn is_verdict_on(sounds: [Sound], times: Times, tolerance: Int, verdict
   held = held_in(sounds, times)
   sounding = sounds.count(sound => sound is not :silent)
   if sounding == 0 { return verdict is :resting }
-  if sounding < times.shortest { return verdict is :too_short }
+  if sounding < times.shortest_note { return verdict is :too_short }
   ending = after_entry(sounds, times).size - held.size
   kept = kept_pitches_in(held).size
   if kept == 0 or 4 * (kept + ending) < sounding {
@@ -91,7 +91,7 @@ pub spec fn held_in(sounds: [Sound], times: Times) -> [Span] {
 }
 
 pub spec fn after_entry(sounds: [Sound], times: Times) -> [Span] {
-  spans = spans_in(sounds, times.pause)
+  spans = spans_in(sounds, times.shortest_break)
   spans[min(times.entry, spans.size)..]
 }
 
@@ -104,19 +104,20 @@ pub type Summary {
   entry_pitches: Size = 0,
   held: Held,
 }
-  claim @sounding == @gap.sounds().count(sound => sound is not :silent)
-  claim @unvoiced == @gap.sounds().count(sound => sound is :unvoiced)
-  claim @gap.pause == @times.pause and @held.times == @times
-  claim @entry_pitches == min(@times.entry, spans_in(@gap.sounds(), @times.pause).size)
-  claim @held.spans() == after_entry(@gap.sounds(), @times)
+  claim @sounding == @gap.note_so_far().count(sound => sound is not :silent)
+  claim @unvoiced == @gap.note_so_far().count(sound => sound is :unvoiced)
+  claim @gap.shortest_break == @times.shortest_break and @held.times == @times
+  claim @entry_pitches
+    == min(@times.entry, spans_in(@gap.note_so_far(), @times.shortest_break).size)
+  claim @held.with_ending() == after_entry(@gap.note_so_far(), @times)
 
-pub spec fn Summary.sounds(self) -> [Sound] { @gap.sounds() }
+pub spec fn Summary.sounds(self) -> [Sound] { @gap.note_so_far() }
 
 // Makes room for pitches at `width` consecutive cents.
 pub fn Summary.new(times: Times, width: Size) -> Summary {
   claim result.sounds().size == 0 and result.times == times
 
-  Summary { times, gap: Gap.new(times.pause), held: Held.new(times, width) }
+  Summary { times, gap: Gap.new(times.shortest_break), held: Held.new(times, width) }
 }
 
 // Forgets the note, and moves the room for pitches to start at `lowest`.
@@ -125,7 +126,7 @@ pub fn Summary.restart(edit self, lowest: Cents) {
 
   @sounding = 0
   @unvoiced = 0
-  @gap = Gap.new(@times.pause)
+  @gap = Gap.new(@times.shortest_break)
   @entry_pitches = 0
   @held.restart(lowest)
 }
@@ -146,11 +147,11 @@ pub fn Summary.verdict(self, tolerance: Tolerance) -> Verdict {
 
   // A few stray pitches in a breath or a cough never give a singer a center.
   claim if result.intonation() is not none {
-    4 * @sounds().count(sound => sound is :sung(_)) >= @sounding >= @times.shortest
+    4 * @sounds().count(sound => sound is :sung(_)) >= @sounding >= @times.shortest_note
   }
 
   if @sounding == 0 { return :resting }
-  if @sounding < @times.shortest { return :too_short }
+  if @sounding < @times.shortest_note { return :too_short }
   center = @clear_center()
     else return if 2 * @unvoiced > @sounding { :no_pitch_in_range } else { :unclear }
 
@@ -217,7 +218,7 @@ pub proof fn ending_never_counts(
   }
 
   // Both notes start with the body's spans, and only those are held.
-  gap.spans_stay(body, ending, times.pause)
-  gap.spans_stay(body, other_ending, times.pause)
+  gap.spans_stay(body, ending, times.shortest_break)
+  gap.spans_stay(body, other_ending, times.shortest_break)
   prove held_in(body + ending, times) == held_in(body + other_ending, times)
 }
