@@ -17,9 +17,9 @@ pub type Tolerance = Int where 1 <= it <= 50
 // Beyond this many cents, a singer isn't flat or sharp but on another note.
 const wrong_note_cents = 75
 
-// What a note missed may all have been at one end of its swing, so it has no center if the share
-// that it missed, times its swing, is over this many cents. A vibrato's ends are half as far again
-// as its swing, and the rest of 10 cents allows for a note that stops partway through a cycle.
+// In cents. The aim is a center that's within 10 of the true one. A vibrato's top and bottom are
+// about 1.5 times its swing from its center, so this skew can put a center 6 out. That leaves 4 for
+// a note that stops partway through a cycle.
 const largest_skew = 4
 
 pub data Intonation {
@@ -152,12 +152,9 @@ pub fn Summary.verdict(self, tolerance: Tolerance) -> Verdict {
 
   if @sounding == 0 { return :resting }
   if @sounding < @times.shortest_note { return :too_short }
-  center = @clear_center()
-    else return if 2 * @unvoiced > @sounding { :no_pitch_in_range } else { :unclear }
-
-  if i128(center.missed_blocks) * center.swing > largest_skew * center.counted_estimates {
-    return :unclear
-  }
+  center = @held.center() else return @reason_for_too_few_pitches()
+  if @has_too_few_pitches(center) { return @reason_for_too_few_pitches() }
+  if may_be_skewed(center) { return :unclear }
 
   sung = Intonation { center: center.cents, drift: @held.drift() }
   if sung.center.abs() > wrong_note_cents { return :wrong_note(sung) }
@@ -165,10 +162,22 @@ pub fn Summary.verdict(self, tolerance: Tolerance) -> Verdict {
   if sung.center > tolerance { :sharp(sung) } else { :in_tune(sung) }
 }
 
-// Returns none if the kept pitches and the ending's number under a quarter of the sounding blocks.
-fn Summary.clear_center(self) -> Center? {
-  center = try @held.center()
-  if 4 * (center.kept_pitches + @held.ending_size()) < @sounding { none } else { center }
+// A quarter of the sounding blocks need a pitch. The ending's pitches count here, though not toward
+// the center, since their blocks are among those that sound. Without them, a cleanly sung ending
+// would count against its note, as if it were noise.
+fn Summary.has_too_few_pitches(self, center: Center) -> Bool {
+  4 * (center.kept_pitches + @held.ending_size()) < @sounding
+}
+
+fn Summary.reason_for_too_few_pitches(self) -> Verdict {
+  if 2 * @unvoiced > @sounding { :no_pitch_in_range } else { :unclear }
+}
+
+// The missed blocks may all have been at the top of a vibrato, or all at the bottom, which would
+// pull the center the other way. The skew is a measure of that pull, in cents: the missed blocks,
+// over the estimates that count, times the swing. It's multiplied out here, to keep it exact.
+fn may_be_skewed(center: Center) -> Bool {
+  i128(center.missed_blocks) * center.swing > largest_skew * center.counted_estimates
 }
 
 // A singer who stays within the tolerance isn't blamed, and one who stays outside it isn't passed
