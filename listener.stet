@@ -3,12 +3,12 @@
 part proofs/listener
 
 import ./cents { Cents, out_of_range, whole }
-import ./choirpitch { BadBlock, BadSettings, Note, Settings, Tracker, cents_above }
 import ./count { increased }
 import ./gap { Sound }
 import ./level { Level }
 import ./settling { Estimate }
 import ./times { Times }
+import ./tracker { BadBlock, BadSettings, Note, Settings, Tracker, cents_above }
 import ./verdict { Summary, Tolerance, Verdict, is_verdict_on }
 
 export const default_tolerance: Tolerance = 10

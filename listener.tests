@@ -1,6 +1,7 @@
 import math { tau }
 import random
 import ./model
+import ./tracker { Hz }
 import ./verdict { Intonation }
 import ./voices { Voice, detuned }
 
@@ -214,9 +215,9 @@ test "a listener's settings are refused as a tracker's are, and a refusal says w
 }
 
 test "there's room for both ends of any range, in any tuning and from any target" (
-  one: choirpitch.Hz,
-  other: choirpitch.Hz,
-  a4_hz: choirpitch.Hz,
+  one: Hz,
+  other: Hz,
+  a4_hz: Hz,
 ) {
   settings = Settings { ..alto, lowest_hz: min(one, other), highest_hz: max(one, other), a4_hz }
   for target in 0..128 {
