@@ -40,7 +40,7 @@ pub spec fn progress_in(samples: [i16], settings: Settings, target: Note) -> Pro
   before.after(samples[end - size..end], settings, target)
 }
 
-// This is what `Tracker.analyse` claims to report. A listener would panic before it used the 0.
+// This is what a tracker claims to report. A listener would panic before it used the 0.
 pub spec fn Progress.after(self, block: [i16], settings: Settings, target: Note) -> Progress {
   opaque
 
@@ -240,11 +240,10 @@ fn add_block(
   claim never panics except [out_of_range, increased]
   claim terminates
 
-  report = tracker.analyse(block, target) catch _ { panic("a whole block was refused") }
-  match report {
+  match tracker.take_reading(block, target) {
     :silent => summary.add(:silent)
     :unvoiced => summary.add(:unvoiced)
-    :settling => summary.add(:settling(whole(tracker.latest_cents())))
+    :settling(withheld) => summary.add(:settling(whole(withheld.cents)))
     :sung(pitch) => summary.add(:sung(whole(pitch.cents)))
   }
 }

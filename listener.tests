@@ -390,10 +390,16 @@ fn rounded(cents: F64) -> Cents { cents.round().to_int() else panic("no cents") 
 fn sounds_in(samples: [i16], target: Int, size: Size, gate: Level = small.gate) -> List<Sound> {
   var tracker = Tracker.new(Settings { ..small, gate }), sounds = List<Sound>()
   for block in samples[..samples.size / size * size].chunks(size) {
+    // A report leaves out the estimate that it withholds, so a copy of the tracker is asked for
+    // that.
+    var twin = copy tracker
     match tracker.analyse(block, target) {
       :silent => sounds.push(:silent)
       :unvoiced => sounds.push(:unvoiced)
-      :settling => sounds.push(:settling(rounded(tracker.latest_cents())))
+      :settling => {
+        :settling(withheld) = twin.take_reading(block, target) else panic("the two disagree")
+        sounds.push(:settling(rounded(withheld.cents)))
+      }
       :sung(pitch) => sounds.push(:sung(rounded(pitch.cents)))
     }
   }

@@ -105,6 +105,9 @@ pub type Report =
   | settling
   | sung(Pitch)
 
+// A report that also has the estimate that a settling block withholds. A listener counts those.
+internal type Reading = silent | unvoiced | settling(Pitch) | sung(Pitch)
+
 // A MIDI note number. Middle C is 60.
 internal type Note = Int where 0 <= it <= 127
 
@@ -116,7 +119,6 @@ pub type Tracker {
   differences: List<Int>,
   curve: List<F64>,
   run: Run? = none,
-  estimated_cents: F64 = 0.0,
   estimates: ProofOnly<List<Estimate>> = proof_only([]),
 } where curve.size == differences.size
   claim @settings.are_workable() and @differences.size == @settings.lags()
@@ -147,9 +149,6 @@ export fn Tracker.min_block_size(self) -> Size {
 
   2 * @differences.size
 }
-
-// The cents of the latest block that had a period, even if its pitch was withheld.
-internal fn Tracker.latest_cents(self) -> F64 { @estimated_cents }
 
 // Makes the tracker report as a new one with this gate would.
 internal fn Tracker.restart(edit self, gate: Level) {
@@ -196,11 +195,6 @@ export fn Tracker.analyse(edit self, block: [i16], target: Int) -> Report fails 
     identical(pitch.cents, above_a4 - 100.0 * F64(target - 69))
   }
 
-  claim if succeeds and result is :settling and found is some(samples) {
-    above_a4 = 1200.0 * (F64(@settings.sample_rate) / samples / F64(@settings.a4_hz)).log2()
-    identical(@latest_cents(), above_a4 - 100.0 * F64(target - 69))
-  }
-
   // **Settling.** A block with a period gets a pitch if the estimates have settled, and only then.
   claim if succeeds and result is :silent | :unvoiced { @heard().size == 0 }
   claim if succeeds and result is :settling | :sung(_) {
@@ -215,14 +209,34 @@ export fn Tracker.analyse(edit self, block: [i16], target: Int) -> Report fails 
   if block.size < @min_block_size() { fail :too_few_samples(@min_block_size()) }
   if block.size > max_block_size { fail :too_many_samples }
   note = Note.of(target) else fail :not_a_note(target)
+  match @take_reading(block, note) {
+    :silent => :silent
+    :unvoiced => :unvoiced
+    :settling(_) => :settling
+    :sung(pitch) => :sung(pitch)
+  }
+}
+
+// Analyses a block that's known to be good. The claims on `analyse` say which case it returns.
+internal fn Tracker.take_reading(edit self, block: [i16], target: Note) -> Reading {
+  proved require @min_block_size() <= block.size <= max_block_size
+
+  // An estimate's cents are this block's own, whether or not it's withheld.
+  claim if result is :settling(pitch) | :sung(pitch) {
+    @settings.period_in(block) is some(samples)
+      and identical(
+        pitch.cents,
+        1200.0 * (F64(@settings.sample_rate) / samples / F64(@settings.a4_hz)).log2()
+          - 100.0 * F64(target - 69),
+      )
+  }
 
   // A block with no pitch leaves no run behind, so the next onset has to settle again.
   spec before = @estimates
   earlier = @run.take()
   @estimates = proof_only([])
   if level.is_below(block, @settings.gate) { return :silent }
-  pitch = @estimate(block, note) else return :unvoiced
-  @estimated_cents = pitch.cents
+  pitch = @estimate(block, target) else return :unvoiced
 
   is_in_doubt = octave.is_in_doubt(block, @curve, pitch.period)
   next = Estimate { target, hz: pitch.hz, size: block.size, is_in_doubt }
@@ -230,7 +244,7 @@ export fn Tracker.analyse(edit self, block: [i16], target: Int) -> Report fails 
   run = Run.after(earlier, next, @settings.sample_rate)
   @estimates = proof_only(settling.joined(before, next))
   @run = run
-  if run.is_settled() { :sung(pitch) } else { :settling }
+  if run.is_settled() { :sung(pitch) } else { :settling(pitch) }
 }
 
 // The target plays no part in finding the period, so that it can't hide a wrong note.
