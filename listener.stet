@@ -72,45 +72,44 @@ pub spec fn is_all_quiet(samples: [i16], size: Int, gate: Int) -> Bool {
 
 // Listens to one singer. It has all the memory that it will need from the start.
 pub type Listener {
-  // What the note is judged by. Later notes get `latest_gate` in place of this gate.
-  settings: Settings,
-  latest_gate: Level,
-  tolerance: Tolerance,
+  // Its settings are the present note's.
   tracker: Tracker,
+  // The gate for later notes, which this one may have been too far along to get.
+  next_gate: Level,
+  pub readonly tolerance: Tolerance,
   target: Note? = none,
   // The first `filled` of these are waiting for the rest of their block.
   block: List<i16>,
   filled: Size = 0,
+  has_whole_block: Bool = false,
   summary: Summary,
-  // The highest level of the note's whole blocks, if it has any.
-  loudest: Level? = none,
+  // The highest level of the note's whole blocks.
+  loudest: Level = 0,
   analysed: ProofOnly<List<i16>> = proof_only([]),
 } where filled < block.size
-  claim @tracker.is_set_to(@settings) and @block.size == @settings.min_block_size()
-  claim @summary.times == Times.of(@settings.sample_rate, @block.size)
+  claim @block.size == @tracker.settings.min_block_size()
+  claim @summary.times == Times.of(@tracker.settings.sample_rate, @block.size)
   claim @analysed.size % @block.size == 0
   claim if @target is some(note) {
-    progress = progress_in(@analysed, @settings, note)
+    progress = progress_in(@analysed, @tracker.settings, note)
     identical(@tracker.heard(), progress.estimates) and @summary.sounds() == progress.sounds
   }
-  claim (@loudest is none) == (@analysed.size == 0)
-  claim if @loudest is some(loudest) {
-    loudest < 32_768 and every gate in 0..=32_768 {
-      is_all_quiet(@analysed, @block.size, gate) == (loudest < gate)
+  claim @has_whole_block == (@analysed.size > 0)
+  claim if @has_whole_block {
+    @loudest < 32_768 and every gate in 0..=32_768 {
+      is_all_quiet(@analysed, @block.size, gate) == (@loudest < gate)
     }
   }
-  claim if @loudest is none { @settings.gate == @latest_gate }
+  claim if not @has_whole_block { @loudest == 0 and @tracker.settings.gate == @next_gate }
 
 // All that has been heard since the note started.
 pub spec fn Listener.samples(self) -> [i16] { @analysed + @block[..@filled] }
 
-// These are the settings for its next note.
-pub spec fn Listener.is_set_to(self, settings: Settings, tolerance: Int) -> Bool {
-  Settings { ..@settings, gate: @latest_gate } == settings and @tolerance == tolerance
-}
+// The settings of the present note, and of the next. Only their gates can differ.
+pub spec fn Listener.note_settings(self) -> Settings { @tracker.settings }
 
-spec fn Listener.is_set_like(self, other: Listener) -> Bool {
-  @is_set_to(Settings { ..other.settings, gate: other.latest_gate }, other.tolerance)
+pub spec fn Listener.next_settings(self) -> Settings {
+  Settings { ..@tracker.settings, gate: @next_gate }
 }
 
 pub spec fn Listener.has_target(self, target: Int) -> Bool {
@@ -122,14 +121,14 @@ export fn Listener.new(settings: Settings, tolerance: Tolerance = default_tolera
     fails BadSettings {
   claim succeeds == settings.are_workable()
   claim if succeeds {
-    result.is_set_to(settings, tolerance) and result.target is none
+    result.next_settings() == settings and result.tolerance == tolerance and result.target is none
   }
 
   tracker = Tracker.new(settings)
   size = tracker.min_block_size()
   summary = Summary.new(Times.of(settings.sample_rate, size), width_of_range(settings))
   block = List.filled(size, i16(0))
-  Listener { settings, latest_gate: settings.gate, tolerance, tracker, block, summary }
+  Listener { tracker, next_gate: settings.gate, tolerance, block, summary }
 }
 
 // Forgets the last note, and starts one whose target is this MIDI note.
@@ -142,17 +141,18 @@ export fn Listener.start_note(edit self, target: Int) fails BadCall {
   claim fails == not 0 <= target <= 127
   claim if fails { identical(self, old self) }
   claim if succeeds { @has_target(target) and @samples().size == 0 }
-  claim if succeeds { @settings.gate == @latest_gate }
-  claim @is_set_like(old self)
+  claim if succeeds { @note_settings() == @next_settings() }
+  claim @next_settings() == (old self).next_settings() and @tolerance == old @tolerance
 
   note = Note.of(target) else fail :not_a_note(target)
   @target = note
-  @settings.gate = @latest_gate
-  @tracker.restart(@latest_gate)
+  @tracker.restart()
+  @tracker.set_gate(@next_gate)
   @filled = 0
-  @loudest = none
+  @has_whole_block = false
+  @loudest = 0
   @analysed = proof_only([])
-  @summary.restart(bottom_of_range(@settings, note))
+  @summary.restart(bottom_of_range(@tracker.settings, note))
 }
 
 // Sets the gate for all later notes, and for this one unless it already has a whole block.
@@ -162,27 +162,26 @@ export fn Listener.set_gate(edit self, gate: Int) fails BadCall {
   claim never panics
   claim terminates
 
-  spec has_whole_block = (old self).samples().size >= (old @settings).min_block_size()
+  spec has_whole_block = (old self).samples().size >= (old self).note_settings().min_block_size()
 
   claim fails == not 0 <= gate <= 32_768
   claim if fails { identical(self, old self) }
   claim if succeeds {
-    @is_set_to(Settings { ..old @settings, gate }, old @tolerance)
+    @next_settings() == Settings { ..(old self).next_settings(), gate }
   }
 
   claim if succeeds {
-    @settings.gate == if has_whole_block { old @settings.gate } else { gate }
+    @note_settings() == if has_whole_block { (old self).note_settings() } else { @next_settings() }
   }
 
-  claim @samples() == (old self).samples() and @target == old @target
+  claim @samples() == (old self).samples()
+    and @target == old @target
+    and @tolerance == old @tolerance
 
-  @latest_gate = Level.of(gate) else fail :not_a_gate(gate)
+  @next_gate = Level.of(gate) else fail :not_a_gate(gate)
 
   // A note has one gate, or its verdict would depend on when this was called.
-  if @loudest is none {
-    @settings.gate = @latest_gate
-    @tracker.restart(@latest_gate)
-  }
+  if not @has_whole_block { @tracker.set_gate(@next_gate) }
 }
 
 // Takes the note's next samples, however many or few.
@@ -195,7 +194,8 @@ export fn Listener.hear(edit self, samples: [i16]) fails BadCall {
   claim fails == (old @target is none)
   claim if fails { identical(self, old self) }
   claim if succeeds { @samples() == (old self).samples() + samples }
-  claim @is_set_like(old self) and @settings == old @settings and @target == old @target
+  claim @note_settings() == (old self).note_settings() and @next_gate == old @next_gate
+  claim @tolerance == old @tolerance and @target == old @target
 
   target = @target else fail :no_note_started
   for sample in samples { @push(sample, target) }
@@ -205,7 +205,8 @@ fn Listener.push(edit self, sample: i16, target: Note) {
   proved require @target == target
 
   claim @samples() == (old self).samples() + [sample]
-  claim @is_set_like(old self) and @settings == old @settings and @target == target
+  claim @note_settings() == (old self).note_settings() and @next_gate == old @next_gate
+  claim @tolerance == old @tolerance and @target == target
   claim never panics except [out_of_range, increased]
   claim terminates
 
@@ -216,27 +217,22 @@ fn Listener.push(edit self, sample: i16, target: Note) {
   }
 
   @filled = 0
-  proof one_block_more(@analysed, @block, @settings, target)
+  proof one_block_more(@analysed, @block, @tracker.settings, target)
   proof one_level_more(@analysed, @block)
-  add_block(edit @summary, edit @tracker, @block, target, proof_only(@settings))
-  @loudest = max(@loudest else 0, level.of(@block))
+  add_block(edit @summary, edit @tracker, @block, target)
+  @has_whole_block = true
+  @loudest = max(@loudest, level.of(@block))
   @analysed = proof_only(@analysed + @block)
 }
 
-fn add_block(
-  edit summary: Summary,
-  edit tracker: Tracker,
-  block: [i16],
-  target: Note,
-  settings: ProofOnly<Settings>,
-) {
-  proved require tracker.is_set_to(settings) and block.size == settings.min_block_size()
+fn add_block(edit summary: Summary, edit tracker: Tracker, block: [i16], target: Note) {
+  proved require block.size == tracker.settings.min_block_size()
 
   spec before = Progress { estimates: (old tracker).heard(), sounds: (old summary).sounds() }
-  spec after = before.after(block, settings, target)
+  spec after = before.after(block, old tracker.settings, target)
 
   claim identical(tracker.heard(), after.estimates) and summary.sounds() == after.sounds
-  claim tracker.is_set_to(settings) and summary.times == old summary.times
+  claim tracker.settings == old tracker.settings and summary.times == old summary.times
   claim never panics except [out_of_range, increased]
   claim terminates
 
@@ -255,22 +251,24 @@ export fn Listener.verdict(self) -> Verdict fails BadCall {
   claim never panics
   claim terminates
 
+  spec settings = @note_settings()
+
   claim fails == (@target is none)
   claim if succeeds and @target is some(note) {
-    sounds = progress_in(@samples(), @settings, note).sounds
-    times = Times.of(@settings.sample_rate, @settings.min_block_size())
+    sounds = progress_in(@samples(), settings, note).sounds
+    times = Times.of(settings.sample_rate, settings.min_block_size())
     is_verdict_on(sounds, times, @tolerance, result)
   }
 
   // A note rests if all of its whole blocks are below its gate, and only then.
   claim if succeeds {
-    (result is :resting) == is_all_quiet(@samples(), @settings.min_block_size(), @settings.gate)
+    (result is :resting) == is_all_quiet(@samples(), settings.min_block_size(), settings.gate)
   }
 
   if @target is none { fail :no_note_started }
   proof if @target is some(note) {
-    part_waits(@analysed, @block[..@filled], @settings, note)
-    only_quiet_notes_rest(@samples(), @settings, note)
+    part_waits(@analysed, @block[..@filled], settings, note)
+    only_quiet_notes_rest(@samples(), settings, note)
   }
 
   @summary.verdict(@tolerance)
@@ -283,7 +281,7 @@ export fn Listener.level(self) -> Level fails BadCall {
   claim never panics
   claim terminates
 
-  spec size = @settings.min_block_size()
+  spec size = @note_settings().min_block_size()
 
   claim fails == (@target is none)
   claim if succeeds { result < 32_768 }
@@ -296,7 +294,7 @@ export fn Listener.level(self) -> Level fails BadCall {
 
   if @target is none { fail :no_note_started }
   proof part_has_no_level(@analysed, @block[..@filled], size)
-  @loudest else 0
+  @loudest
 }
 
 // A tracker's estimates are all in the singer's range, so a summary only needs room for those. It

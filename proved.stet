@@ -49,14 +49,14 @@ pub fn onset_waits(
   onset: Block,
   later: [Block],
 ) -> Bool {
-  proved require tracker.is_set_to(settings) and tracker.heard().size == 0
+  proved require tracker.settings == settings and tracker.heard().size == 0
 
   claim if succeeds { result }
 
   _ = tracker.analyse(onset.samples, onset.target)
   var elapsed = 0
   for block in later {
-    invariant tracker.is_set_to(settings)
+    invariant tracker.settings == settings
     invariant tracker.heard().size == 0 or samples_after(tracker.heard(), 0) <= elapsed
 
     elapsed += block.samples.size
@@ -74,7 +74,7 @@ pub fn doubt_waits(
   breathy: Block,
   later: [Block],
 ) -> Bool {
-  proved require tracker.is_set_to(settings)
+  proved require tracker.settings == settings
   proved require settings.estimate_of(breathy.samples, breathy.target) is some(estimate)
     and estimate.is_in_doubt
 
@@ -110,7 +110,7 @@ pub fn held_note_is_reported(
   note: Block,
   estimate: Estimate,
 ) -> Bool {
-  proved require tracker.is_set_to(settings) and not level.is_quiet(note.samples, settings.gate)
+  proved require tracker.settings == settings and not level.is_quiet(note.samples, settings.gate)
   proved require identical(settings.estimate_of(note.samples, note.target), estimate)
   proved require not estimate.is_in_doubt
 
@@ -122,7 +122,7 @@ pub fn held_note_is_reported(
   var elapsed = 0
   spec first = tracker.heard().size - 1
   while 10 * elapsed < settings.sample_rate {
-    invariant tracker.is_set_to(settings) and 0 <= first < tracker.heard().size
+    invariant tracker.settings == settings and 0 <= first < tracker.heard().size
     invariant every other in tracker.heard() { agree(other, estimate) }
     invariant every i in 0..first + 1 { samples_after(tracker.heard(), i) >= elapsed }
     invariant every i in first..tracker.heard().size { not tracker.heard()[i].is_in_doubt }
@@ -145,7 +145,7 @@ pub fn vibrato_leaves_no_gaps(
   onset: Block,
   later: [Block],
 ) -> Bool {
-  proved require tracker.is_set_to(settings) and tracker.heard().size == 0
+  proved require tracker.settings == settings and tracker.heard().size == 0
   proved require trough_hz > 0.0 and is_sung_plainly(settings, onset, trough_hz)
   proved require every block in later {
     block.target == onset.target and is_sung_plainly(settings, block, trough_hz)
@@ -156,7 +156,7 @@ pub fn vibrato_leaves_no_gaps(
   _ = tracker.analyse(onset.samples, onset.target)
   var elapsed = 0
   for block in later {
-    invariant tracker.is_set_to(settings) and tracker.heard().size > 0
+    invariant tracker.settings == settings and tracker.heard().size > 0
     invariant samples_after(tracker.heard(), 0) == elapsed
     invariant every other in tracker.heard() {
       other.target == onset.target and is_plain_above(other, trough_hz)
@@ -220,7 +220,7 @@ pub fn target_plays_no_part(
   target: Int,
   other_target: Int,
 ) -> ProofOnly<Bool> {
-  proved require one.is_set_to(settings) and other.is_set_to(settings)
+  proved require one.settings == settings and other.settings == settings
 
   claim if succeeds { result }
 
@@ -247,7 +247,8 @@ pub fn verdict_is_the_notes_alone(
   samples: [i16],
   pieces: [List<i16>],
 ) -> Bool {
-  proved require one.is_set_to(settings, tolerance) and other.is_set_to(settings, tolerance)
+  proved require one.next_settings() == settings and one.tolerance == tolerance
+  proved require other.next_settings() == settings and other.tolerance == tolerance
   proved require 0 <= target <= 127 and pieces.flat_map(piece => piece) == samples
 
   claim succeeds and result
@@ -278,11 +279,11 @@ pub fn note_has_one_gate(
   at: Size,
   gate: level.Level,
 ) -> Bool {
-  proved require one.is_set_to(settings, tolerance) and 0 <= target <= 127 and at <= samples.size
-  proved require other.is_set_to(
-    if at < settings.min_block_size() { Settings { ..settings, gate } } else { settings },
-    tolerance,
-  )
+  proved require one.next_settings() == settings and one.tolerance == tolerance
+  proved require 0 <= target <= 127 and at <= samples.size
+  proved require other.tolerance == tolerance
+    and other.next_settings()
+      == if at < settings.min_block_size() { Settings { ..settings, gate } } else { settings }
 
   claim succeeds and result
 
@@ -300,13 +301,12 @@ pub fn note_has_one_gate(
 // has a whole block. Its level is the same either way.
 pub fn level_tells_the_gate(
   settings: Settings,
-  tolerance: Tolerance,
   edit listener: Listener,
   target: Int,
   samples: [i16],
   gate: level.Level,
 ) -> ProofOnly<Bool> {
-  proved require listener.is_set_to(settings, tolerance) and 0 <= target <= 127
+  proved require listener.next_settings() == settings and 0 <= target <= 127
 
   claim succeeds and result
 

@@ -115,7 +115,7 @@ const a4_note = 69
 
 // Follows one singer. It has all the memory that it will need from the start.
 pub type Tracker {
-  settings: Settings,
+  pub readonly settings: Settings,
   differences: List<Int>,
   curve: List<F64>,
   run: Run? = none,
@@ -126,8 +126,6 @@ pub type Tracker {
 
 // The estimates of the latest blocks, back to where the wait last started.
 internal spec fn Tracker.heard(self) -> [Estimate] { @estimates }
-
-pub spec fn Tracker.is_set_to(self, settings: Settings) -> Bool { @settings == settings }
 
 // This allocates, so call it before the audio starts.
 export fn Tracker.new(settings: Settings) -> Tracker fails BadSettings {
@@ -150,13 +148,18 @@ export fn Tracker.min_block_size(self) -> Size {
   2 * @differences.size
 }
 
-// Makes the tracker report as a new one with this gate would.
-internal fn Tracker.restart(edit self, gate: Level) {
-  claim @heard().size == 0 and @settings == Settings { ..old @settings, gate }
+// Makes the tracker report as a new one would.
+internal fn Tracker.restart(edit self) {
+  claim @heard().size == 0 and @settings == old @settings
 
-  @settings.gate = gate
   @run = none
   @estimates = proof_only([])
+}
+
+internal fn Tracker.set_gate(edit self, gate: Level) {
+  claim @settings == Settings { ..old @settings, gate } and identical(@heard(), (old self).heard())
+
+  @settings.gate = gate
 }
 
 // Analyses the singer's next block, against the MIDI note that the score expects.
@@ -219,7 +222,9 @@ export fn Tracker.analyse(edit self, block: [i16], target: Int) -> Report fails 
 
 // Analyses a block that's known to be good. The claims on `analyse` say which case it returns.
 internal fn Tracker.take_reading(edit self, block: [i16], target: Note) -> Reading {
-  proved require @min_block_size() <= block.size <= max_block_size
+  require @min_block_size() <= block.size <= max_block_size
+
+  claim never panics
 
   // An estimate's cents are this block's own, whether or not it's withheld.
   claim if result is :settling(pitch) | :sung(pitch) {
