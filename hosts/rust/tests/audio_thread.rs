@@ -1,11 +1,12 @@
 //! The library's proof doesn't reach the code that Stet puts around it for Rust, so this watches the
 //! heap: Rust's, and on glibc the C library's too, which that code can use without Rust seeing it.
+mod singers;
+
 use rehearsal::{sing, SAMPLE_RATE};
+use singers::{settings, ALTO};
 use std::alloc::{GlobalAlloc, Layout, System};
 use std::{cell::Cell, f64::consts::TAU, thread};
-use stet_choirpitch::{
-    Intonation, Listener, Report, Settings, Tracker, Verdict, DEFAULT_TOLERANCE,
-};
+use stet_choirpitch::{Intonation, Listener, Report, Tracker, Verdict, DEFAULT_TOLERANCE};
 
 thread_local!(static HEAP_CALLS: Cell<usize> = const { Cell::new(0) });
 
@@ -51,10 +52,6 @@ mod c_heap {
     count!(free(block: *mut c_void) -> () = __libc_free);
 }
 
-fn alto() -> Settings {
-    Settings::with_defaults(SAMPLE_RATE, 160, 750)
-}
-
 /// Runs the work on a new thread, whose first calls are the likeliest to use the heap.
 fn heap_calls_in(work: impl FnOnce() + Send) -> usize {
     assert!(HEAP_CALLS.get() > 0);
@@ -70,7 +67,7 @@ fn heap_calls_in(work: impl FnOnce() + Send) -> usize {
 
 #[test]
 fn a_tracker_never_touches_the_heap_even_for_a_bad_target() {
-    let mut tracker = Tracker::new(&alto()).unwrap();
+    let mut tracker = Tracker::new(&settings(ALTO)).unwrap();
     let voice = sing(57, -20.0, 1);
     let calls = heap_calls_in(|| {
         let blocks = voice.chunks_exact(tracker.min_block_size().unwrap());
@@ -87,7 +84,7 @@ fn a_tracker_never_touches_the_heap_even_for_a_bad_target() {
 
 #[test]
 fn nor_does_a_listener_even_for_a_refused_call() {
-    let mut listener = Listener::new(&alto(), DEFAULT_TOLERANCE).unwrap();
+    let mut listener = Listener::new(&settings(ALTO), DEFAULT_TOLERANCE).unwrap();
     let voice = sing(57, -20.0, 1);
     let calls = heap_calls_in(|| {
         assert!(listener.hear(&voice).is_err() && listener.verdict().is_err());
@@ -105,7 +102,7 @@ fn nor_does_a_listener_even_for_a_refused_call() {
 
 #[test]
 fn nor_does_a_sound_check_even_with_a_refused_gate() {
-    let mut listener = Listener::new(&alto(), DEFAULT_TOLERANCE).unwrap();
+    let mut listener = Listener::new(&settings(ALTO), DEFAULT_TOLERANCE).unwrap();
     let neighbor = sing(57, -20.0, 1);
     let calls = heap_calls_in(|| {
         assert!(listener.level().is_err());
@@ -125,7 +122,7 @@ fn nor_does_a_sound_check_even_with_a_refused_gate() {
 
 #[test]
 fn nor_does_a_note_of_ten_minutes() {
-    let mut listener = Listener::new(&alto(), DEFAULT_TOLERANCE).unwrap();
+    let mut listener = Listener::new(&settings(ALTO), DEFAULT_TOLERANCE).unwrap();
     let step = TAU * 440.0 * (-24.0_f64 / 1200.0).exp2() / SAMPLE_RATE as f64;
     let calls = heap_calls_in(|| {
         listener.start_note(69).unwrap();

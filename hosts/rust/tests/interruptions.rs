@@ -1,11 +1,12 @@
 //! Whatever interrupts a note, it gets the center that was sung or none.
+mod singers;
 mod voices;
 
+use singers::{center_of, settings, verdict_on, OTHER_PARTS};
 use std::f64::consts::TAU;
-use stet_choirpitch::{Listener, Settings, Verdict, DEFAULT_TOLERANCE};
+use stet_choirpitch::Settings;
 use voices::{Rng, RATE};
 
-const RANGES: [(i64, i64); 4] = [(65, 350), (110, 530), (160, 750), (230, 1150)];
 const NOTES: u32 = 100;
 
 /// A tone of two to four seconds, with a vibrato of up to 150 cents each way.
@@ -25,9 +26,9 @@ fn cents_at(hz: i64) -> f64 {
 
 impl Note {
     fn any(rng: &mut Rng) -> Self {
-        let (low, high) = rng.choose(&RANGES);
+        let (low, high) = rng.choose(&OTHER_PARTS);
         Self {
-            settings: Settings::with_defaults(RATE as i64, low, high),
+            settings: settings((low, high)),
             center: rng.between(cents_at(low) + 200.0, cents_at(high) - 200.0),
             cents_each_way: rng.between(0.0, 150.0),
             hz: rng.between(4.5, 7.0),
@@ -36,9 +37,9 @@ impl Note {
     }
 
     /// `heard` turns each sample, at its time in seconds, into what reaches the microphone.
-    fn verdict(&self, mut heard: impl FnMut(f64, f64) -> f64) -> Verdict {
+    fn sing(&self, mut heard: impl FnMut(f64, f64) -> f64) -> Vec<i16> {
         let mut phase = 0.0_f64;
-        let samples: Vec<i16> = (0..(self.seconds * RATE) as usize)
+        (0..(self.seconds * RATE) as usize)
             .map(|i| {
                 let time = i as f64 / RATE;
                 let sample = 3800.0 * phase.sin() + 1900.0 * (2.0 * phase).sin();
@@ -46,23 +47,20 @@ impl Note {
                 phase += TAU * 440.0 * (cents / 1200.0).exp2() / RATE;
                 heard(sample, time).round() as i16
             })
-            .collect();
-        let mut listener = Listener::new(&self.settings, DEFAULT_TOLERANCE).unwrap();
-        listener.start_note(69).unwrap();
-        listener.hear(&samples).unwrap();
-        listener.verdict().unwrap()
+            .collect()
     }
 }
 
 /// Expects that no note gets a center that's over 10 cents out, and returns how many get one at all.
-fn centers_among(interrupt: impl Fn(&mut Note, &mut Rng) -> Verdict) -> u32 {
+fn centers_among(interrupt: impl Fn(&mut Note, &mut Rng) -> Vec<i16>) -> u32 {
     let (mut centers, mut wrong, mut rng) = (0, Vec::new(), Rng::new(1));
     for _ in 0..NOTES {
         let mut note = Note::any(&mut rng);
-        if let Some(sung) = interrupt(&mut note, &mut rng).intonation().unwrap() {
+        let samples = interrupt(&mut note, &mut rng);
+        if let Some(center) = center_of(&verdict_on(&samples, &note.settings, 69)) {
             centers += 1;
-            if (sung.center as f64 - note.center.round()).abs() > 10.0 {
-                wrong.push((sung.center, note));
+            if (center as f64 - note.center.round()).abs() > 10.0 {
+                wrong.push((center, note));
             }
         }
     }
@@ -72,10 +70,10 @@ fn centers_among(interrupt: impl Fn(&mut Note, &mut Rng) -> Verdict) -> u32 {
 }
 
 /// Replaces up to half a cycle by noise of this size, at one point of every first, second or third.
-fn cut_in_step(note: &Note, noise: f64, rng: &mut Rng) -> Verdict {
+fn cut_in_step(note: &Note, noise: f64, rng: &mut Rng) -> Vec<i16> {
     let cycles = rng.choose(&[1.0, 2.0, 3.0]);
     let (start, length) = (rng.between(0.0, 1.0), rng.between(0.0, 0.5));
-    note.verdict(|sample, time| {
+    note.sing(|sample, time| {
         if (start + note.hz * time) % cycles < length {
             rng.between(-noise, noise)
         } else {
@@ -99,7 +97,7 @@ fn loudness_that_dips_under_the_gate() {
     let centers = centers_among(|note, rng| {
         note.settings.gate = rng.between(2200.0, 2600.0) as i64;
         let start = rng.between(0.0, TAU);
-        note.verdict(|sample, time| sample * (1.0 + 0.25 * (start + TAU * note.hz * time).sin()))
+        note.sing(|sample, time| sample * (1.0 + 0.25 * (start + TAU * note.hz * time).sin()))
     });
     assert!(centers >= NOTES / 5);
 }
@@ -112,19 +110,19 @@ fn a_swing_that_crosses_an_end_of_the_range() {
             cents_at(note.settings.lowest_hz) + room,
             cents_at(note.settings.highest_hz) - room,
         ]);
-        note.verdict(|sample, _| sample)
+        note.sing(|sample, _| sample)
     });
     // Most of these have too few pitches, since the tracker has to settle again in each cycle.
     assert!(centers >= NOTES / 10);
 }
 
 /// Silences a note three times, for up to this long.
-fn with_breaks(note: &Note, longest: f64, rng: &mut Rng) -> Verdict {
+fn with_breaks(note: &Note, longest: f64, rng: &mut Rng) -> Vec<i16> {
     let breaks = [(); 3].map(|_| {
         let start = rng.between(0.0, note.seconds);
         start..start + rng.between(0.0, longest)
     });
-    note.verdict(|sample, time| {
+    note.sing(|sample, time| {
         if breaks.iter().any(|each| each.contains(&time)) {
             0.0
         } else {

@@ -1,12 +1,11 @@
-use rehearsal::{sing, SAMPLE_RATE};
+mod singers;
+
+use rehearsal::sing;
+use singers::{center_of, settings, verdict_on, BASS};
 use std::{process::Command, sync::Barrier, thread};
 use stet_choirpitch::{
     stet, BadBlock, BadSettings, Listener, Report, Settings, Tracker, Verdict, DEFAULT_TOLERANCE,
 };
-
-fn bass() -> Settings {
-    Settings::with_defaults(SAMPLE_RATE, 65, 400)
-}
 
 /// The held pitches span 14.9 cycles of vibrato, which average to its center.
 #[test]
@@ -36,11 +35,8 @@ fn singers_on_separate_threads_each_get_their_own_pitch() {
     thread::scope(|scope| {
         for (note, cents) in [(38, -30.0), (45, -8.0), (52, 0.0), (64, 20.0)] {
             scope.spawn(move || {
-                let mut listener = Listener::new(&bass(), DEFAULT_TOLERANCE).unwrap();
-                listener.start_note(note).unwrap();
-                listener.hear(&sing(note, cents, 3)).unwrap();
-                let verdict = listener.verdict().unwrap();
-                let heard = verdict.intonation().unwrap().unwrap().center as f64;
+                let verdict = verdict_on(&sing(note, cents, 3), &settings(BASS), note);
+                let heard = center_of(&verdict).unwrap() as f64;
                 assert!(
                     (heard - cents).abs() < 2.0,
                     "{heard} cents, and not {cents}"
@@ -52,7 +48,7 @@ fn singers_on_separate_threads_each_get_their_own_pitch() {
 
 #[test]
 fn listeners_on_separate_threads_each_keep_their_own_gate() {
-    let (settings, voice) = (&bass(), &sing(45, 0.0, 1));
+    let (settings, voice) = (&settings(BASS), &sing(45, 0.0, 1));
     let all_set = &Barrier::new(4);
     thread::scope(|scope| {
         for gate in [None, Some(32_768), Some(0), Some(20_000)] {
@@ -74,7 +70,7 @@ fn listeners_on_separate_threads_each_keep_their_own_gate() {
 fn bad_settings_are_refused() {
     let backward = Tracker::new(&Settings {
         lowest_hz: 500,
-        ..bass()
+        ..settings(BASS)
     });
     assert!(matches!(
         backward,
@@ -82,7 +78,7 @@ fn bad_settings_are_refused() {
     ));
     let inaudible = Tracker::new(&Settings {
         lowest_hz: 0,
-        ..bass()
+        ..settings(BASS)
     });
     assert!(matches!(inaudible, Err(stet::Error::Call(_))));
 }
@@ -91,17 +87,17 @@ fn bad_settings_are_refused() {
 fn a_tolerance_is_from_1_to_50_cents() {
     assert_eq!(DEFAULT_TOLERANCE, 10);
     for tolerance in [1, 50] {
-        assert!(Listener::new(&bass(), tolerance).is_ok());
+        assert!(Listener::new(&settings(BASS), tolerance).is_ok());
     }
     for tolerance in [0, 51] {
-        let refused = Listener::new(&bass(), tolerance);
+        let refused = Listener::new(&settings(BASS), tolerance);
         assert!(matches!(refused, Err(stet::Error::Call(_))));
     }
 }
 
 #[test]
 fn a_tracker_carries_on_after_a_bad_block() {
-    let mut tracker = Tracker::new(&bass()).unwrap();
+    let mut tracker = Tracker::new(&settings(BASS)).unwrap();
     let short = tracker.analyse(&[0; 256], 45);
     assert!(matches!(
         short,

@@ -1,15 +1,15 @@
 //! Measures the rates that README.md gives, on thousands of synthetic notes with fixed seeds.
 //! Each test fails if its rate gets worse. Run with `--nocapture` to see the counts.
+mod singers;
 mod voices;
 
+use singers::{
+    assert_at_most, center_of, cents_from, min_block_size, reports_on, settings, verdict_on, Range,
+    ALTO, PARTS, SOPRANO, TENOR,
+};
 use std::f64::consts::TAU;
-use stet_choirpitch::{Listener, Report, Settings, Tracker};
+use stet_choirpitch::{Report, Settings};
 use voices::{Entry, Rng, Throat, RATE, VOWELS};
-
-const BASS: (i64, i64) = (65, 400);
-const TENOR: (i64, i64) = (110, 520);
-const ALTO: (i64, i64) = (160, 750);
-const SOPRANO: (i64, i64) = (230, 1150);
 
 /// Breath scatters an estimate, but a wrong period is at least a fifth away.
 const WRONG_CENTS: f64 = 350.0;
@@ -31,23 +31,18 @@ struct Tally {
 
 impl Tally {
     /// Tracks one note, in blocks of a size that's drawn for it.
-    fn add(&mut self, samples: &[i16], hz: f64, (low, high): (i64, i64), rng: &mut Rng) {
-        let mut tracker = Tracker::new(&Settings::with_defaults(RATE as i64, low, high)).unwrap();
-        let smallest = tracker.min_block_size().unwrap();
+    fn add(&mut self, samples: &[i16], hz: f64, range: Range, rng: &mut Rng) {
+        let smallest = min_block_size(&settings(range));
         let size = rng.choose(&[smallest, 1024, 2048, 4096]).max(smallest);
         let (mut cents, mut voiced_blocks, mut is_held_back) = (Vec::new(), 0, false);
-        for block in samples.chunks_exact(size) {
-            let report = tracker.analyse(block, 60).unwrap();
+        for report in reports_on(samples, &settings(range), 60, size) {
             is_held_back |=
                 report == Report::Settling && 10 * voiced_blocks * size >= RATE as usize;
             voiced_blocks = match report {
                 Report::Silent | Report::Unvoiced => 0,
                 Report::Settling | Report::Sung(_) => voiced_blocks + 1,
             };
-            cents.push(match report {
-                Report::Sung(pitch) => Some(1200.0 * (pitch.hz / hz).log2()),
-                _ => None,
-            });
+            cents.push(cents_from(hz, &report));
         }
 
         self.notes += 1;
@@ -60,7 +55,7 @@ impl Tally {
 }
 
 /// Tracks this many notes. `draw` returns one's samples, its pitch and the singer's range.
-fn survey(name: &str, notes: u32, draw: impl Fn(&mut Rng) -> (Vec<i16>, f64, (i64, i64))) -> Tally {
+fn survey(name: &str, notes: u32, draw: impl Fn(&mut Rng) -> (Vec<i16>, f64, Range)) -> Tally {
     let (mut tally, mut rng) = (Tally::default(), Rng::new(1));
     for _ in 0..notes {
         let (samples, hz, range) = draw(&mut rng);
@@ -70,14 +65,8 @@ fn survey(name: &str, notes: u32, draw: impl Fn(&mut Rng) -> (Vec<i16>, f64, (i6
     tally
 }
 
-/// Allows one more than was measured, since another platform's sine may round a sample differently.
-#[track_caller]
-fn assert_at_most(count: u32, measured: u32) {
-    assert!(count <= measured + 1, "{count}, and it was {measured}");
-}
-
 /// Any note from a semitone above the bottom of the range to two octaves above that.
-fn any_note((low, _): (i64, i64), rng: &mut Rng) -> f64 {
+fn any_note((low, _): Range, rng: &mut Rng) -> f64 {
     low as f64 * (rng.between(100.0, 2500.0) / 1200.0).exp2()
 }
 
@@ -196,7 +185,7 @@ fn breath_alone() {
 /// Surveys half a second of any vowel, on any note of any part's.
 fn throats(jitter: f64, shimmer: f64) -> Tally {
     survey(&format!("jitter {jitter}"), 1000, |rng| {
-        let range = rng.choose(&[BASS, TENOR, ALTO, SOPRANO]);
+        let range = rng.choose(&PARTS);
         let hz = any_note(range, rng);
         let formants = rng.choose(&VOWELS);
         let throat = Throat {
@@ -228,7 +217,7 @@ fn a_rough_throat() {
 /// Returns a singer's settings, the center of their note in Hz, and its samples. It has a vibrato of
 /// up to 150 cents each way, at a singer's rate.
 fn vibrato(harmonics: &[f64], seconds: f64, rng: &mut Rng) -> (Settings, f64, Vec<i16>) {
-    let (low, high) = rng.choose(&[BASS, TENOR, ALTO, SOPRANO]);
+    let (low, high) = rng.choose(&PARTS);
     let hz = rng.between(1.1 * low as f64, 0.9 * high as f64);
     let (depth, rate) = (rng.between(0.0, 150.0), rng.between(4.5, 7.0));
     let (start, mut phase) = (rng.between(0.0, TAU), 0.0);
@@ -243,7 +232,7 @@ fn vibrato(harmonics: &[f64], seconds: f64, rng: &mut Rng) -> (Settings, f64, Ve
             (3000.0 * tone).round() as i16
         })
         .collect();
-    (Settings::with_defaults(RATE as i64, low, high), hz, samples)
+    (settings((low, high)), hz, samples)
 }
 
 /// Returns how many of 200 two-second notes have no pitch, and how many average over 10 cents from
@@ -252,13 +241,10 @@ fn vibratos(harmonics: &[f64], block_size: usize) -> (u32, u32) {
     let (mut unheard, mut skewed, mut rng) = (0, 0, Rng::new(1));
     for _ in 0..200 {
         let (settings, hz, samples) = vibrato(harmonics, 2.0, &mut rng);
-        let mut tracker = Tracker::new(&settings).unwrap();
-        let cents: Vec<f64> = samples
-            .chunks_exact(block_size.max(tracker.min_block_size().unwrap()))
-            .filter_map(|block| match tracker.analyse(block, 60).unwrap() {
-                Report::Sung(pitch) => Some(1200.0 * (pitch.hz / hz).log2()),
-                _ => None,
-            })
+        let size = block_size.max(min_block_size(&settings));
+        let cents: Vec<f64> = reports_on(&samples, &settings, 60, size)
+            .iter()
+            .filter_map(|report| cents_from(hz, report))
             .collect();
         unheard += u32::from(cents.is_empty());
         skewed += u32::from(cents.iter().sum::<f64>().abs() > 10.0 * cents.len() as f64);
@@ -298,12 +284,9 @@ fn verdicts_on_vibratos(harmonics: &[f64], seconds: f64) -> (u32, u32) {
     let (mut unheard, mut skewed, mut rng) = (0, 0, Rng::new(1));
     for _ in 0..200 {
         let (settings, hz, samples) = vibrato(harmonics, seconds, &mut rng);
-        let mut listener = Listener::new(&settings, 10).unwrap();
-        listener.start_note(69).unwrap();
-        listener.hear(&samples).unwrap();
         let cents = (1200.0 * (hz / 440.0).log2()).round() as i64;
-        match listener.verdict().unwrap().intonation().unwrap() {
-            Some(sung) => skewed += u32::from((sung.center - cents).abs() > 10),
+        match center_of(&verdict_on(&samples, &settings, 69)) {
+            Some(center) => skewed += u32::from((center - cents).abs() > 10),
             None => unheard += 1,
         }
     }

@@ -1,39 +1,26 @@
 //! A vibrato gets the center that it swings around, though a tracker reports only part of its swing.
+mod singers;
 mod voices;
 
+use singers::{
+    assert_at_most, center_of, min_block_size, reports_on, settings, verdict_on, Range, ALTO,
+    OTHER_BASS, OTHER_PARTS, OTHER_TENOR, SOPRANO,
+};
 use std::thread;
-use stet_choirpitch::{Listener, Report, Settings, Tracker, Verdict, DEFAULT_TOLERANCE};
+use stet_choirpitch::{Report, Settings, Verdict};
 use voices::{Extra, Rng, Vibrato, RATE, VOWELS};
-
-type Range = (i64, i64);
-
-const BASS: Range = (65, 350);
-const TENOR: Range = (110, 530);
-const ALTO: Range = (160, 750);
-const SOPRANO: Range = (230, 1150);
 
 const AH: [f64; 3] = VOWELS[0];
 const OH: [f64; 3] = VOWELS[3];
 
-fn settings((low, high): Range) -> Settings {
-    Settings::with_defaults(RATE as i64, low, high)
-}
-
-fn verdict_on(samples: &[i16], settings: &Settings, target: i64) -> Verdict {
-    let mut listener = Listener::new(settings, DEFAULT_TOLERANCE).unwrap();
-    listener.start_note(target).unwrap();
-    listener.hear(samples).unwrap();
-    listener.verdict().unwrap()
-}
-
-fn verdict(range: Range, note: Vibrato) -> Verdict {
+fn verdict_on_vowel(range: Range, note: Vibrato) -> Verdict {
     verdict_on(&note.sing(&mut Rng::new(1)), &settings(range), note.target)
 }
 
 /// Expects the verdict that suits the note's center, and a center within 10 cents of that.
 #[track_caller]
 fn assert_judged_rightly(range: Range, note: Vibrato) {
-    let verdict = verdict(range, note);
+    let verdict = verdict_on_vowel(range, note);
     let is_right = match &verdict {
         Verdict::InTune(_) => note.center == 0,
         Verdict::Flat(sung) => note.center < 0 && (sung.center - note.center).abs() <= 10,
@@ -75,7 +62,7 @@ fn an_ordinary_vibrato_with_an_echo() {
         seconds: 4.0,
     };
     assert_judged_rightly(ALTO, echoed(65, -24));
-    let verdict = verdict(ALTO, echoed(67, 0));
+    let verdict = verdict_on_vowel(ALTO, echoed(67, 0));
     assert!(
         matches!(verdict, Verdict::InTune(_) | Verdict::Unclear),
         "{verdict:?}"
@@ -85,8 +72,8 @@ fn an_ordinary_vibrato_with_an_echo() {
 #[test]
 fn a_low_voices_wide_vibrato_on_an_open_vowel() {
     for (range, formants, target, cents_each_way, hz, seconds, flat) in [
-        (BASS, AH, 47, 100.0, 5.1, 2.0, -20),
-        (TENOR, OH, 49, 143.0, 6.9, 3.0, -30),
+        (OTHER_BASS, AH, 47, 100.0, 5.1, 2.0, -20),
+        (OTHER_TENOR, OH, 49, 143.0, 6.9, 3.0, -30),
     ] {
         for center in [0, flat] {
             let note = Vibrato {
@@ -105,11 +92,10 @@ fn a_low_voices_wide_vibrato_on_an_open_vowel() {
 
 /// The mean of a tracker's pitches after their first 0.2 seconds, if those are a quarter of its blocks.
 fn center_of_pitches_alone(samples: &[i16], settings: &Settings, target: i64) -> Option<i64> {
-    let mut tracker = Tracker::new(settings).unwrap();
-    let size = tracker.min_block_size().unwrap();
-    let pitches: Vec<f64> = samples
-        .chunks_exact(size)
-        .filter_map(|block| match tracker.analyse(block, target).unwrap() {
+    let size = min_block_size(settings);
+    let pitches: Vec<f64> = reports_on(samples, settings, target, size)
+        .iter()
+        .filter_map(|report| match report {
             Report::Sung(pitch) => Some(pitch.cents.round()),
             _ => None,
         })
@@ -138,7 +124,7 @@ struct Outcomes {
 /// Surveys this many three-second vowels for each voice, on any note that's a tone inside its range.
 fn vowels(extra: Extra, seed: u64, for_each_voice: usize) -> Outcomes {
     let (mut outcomes, mut rng) = (Outcomes::default(), Rng::new(seed));
-    for range in [BASS, TENOR, ALTO, SOPRANO].repeat(for_each_voice) {
+    for range in OTHER_PARTS.repeat(for_each_voice) {
         let (lowest, highest) = (note_at(range.0).ceil(), note_at(range.1).floor());
         let note = Vibrato {
             target: rng.between(lowest + 2.0, highest - 1.0) as i64,
@@ -151,8 +137,7 @@ fn vowels(extra: Extra, seed: u64, for_each_voice: usize) -> Outcomes {
         };
         let (samples, settings) = (note.sing(&mut rng), settings(range));
         let is_right = |center: Option<i64>| center.map(|cents| (cents - note.center).abs() <= 10);
-        let sung = verdict_on(&samples, &settings, note.target).intonation();
-        let outcome = is_right(sung.unwrap().map(|sung| sung.center));
+        let outcome = is_right(center_of(&verdict_on(&samples, &settings, note.target)));
         match outcome {
             Some(true) => outcomes.right += 1,
             Some(false) => outcomes.wrong += 1,
@@ -193,15 +178,15 @@ fn any_vowels_vibrato_is_seldom_misjudged_or_refused() {
     survey(50);
 }
 
-/// README.md gives these counts. One more is allowed, since another platform's sine may round a
-/// sample differently.
+/// README.md gives these counts.
 #[test]
 #[ignore = "slow/vowels.sh runs this"]
 fn the_counts_for_3200_vowels() {
     let measured = [(7, 3), (12, 1), (220, 13), (25, 2)];
     for (outcomes, (no_center, lost)) in survey(200).iter().zip(measured) {
         assert_eq!(outcomes.wrong, 0);
-        assert!(outcomes.no_center <= no_center + 1 && outcomes.lost <= lost + 1);
+        assert_at_most(outcomes.no_center, no_center);
+        assert_at_most(outcomes.lost, lost);
     }
 }
 
@@ -217,7 +202,7 @@ fn an_echo_can_still_skew_a_high_voices_wide_vibrato() {
         extra: Extra::Echo,
         seconds: 3.0,
     };
-    let verdict = verdict(SOPRANO, note);
+    let verdict = verdict_on_vowel(SOPRANO, note);
     assert!(
         matches!(&verdict, Verdict::Flat(sung) if sung.center >= -25),
         "{verdict:?}"
