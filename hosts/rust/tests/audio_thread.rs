@@ -1,12 +1,14 @@
 //! The library's proof doesn't reach the code that Stet puts around it for Rust, so this watches the
 //! heap: Rust's, and on glibc the C library's too, which that code can use without Rust seeing it.
 mod singers;
+mod voices;
 
 use rehearsal::{sing, SAMPLE_RATE};
 use singers::{settings, ALTO};
 use std::alloc::{GlobalAlloc, Layout, System};
-use std::{cell::Cell, f64::consts::TAU, thread};
+use std::{cell::Cell, thread};
 use stet_choirpitch::{Intonation, Listener, Report, Tracker, Verdict, DEFAULT_TOLERANCE};
+use voices::{tone, PLAIN};
 
 thread_local!(static HEAP_CALLS: Cell<usize> = const { Cell::new(0) });
 
@@ -83,7 +85,7 @@ fn a_tracker_never_touches_the_heap_even_for_a_bad_target() {
 }
 
 #[test]
-fn nor_does_a_listener_even_for_a_refused_call() {
+fn a_listener_never_touches_the_heap_even_for_a_refused_call() {
     let mut listener = Listener::new(&settings(ALTO), DEFAULT_TOLERANCE).unwrap();
     let voice = sing(57, -20.0, 1);
     let calls = heap_calls_in(|| {
@@ -101,7 +103,7 @@ fn nor_does_a_listener_even_for_a_refused_call() {
 }
 
 #[test]
-fn nor_does_a_sound_check_even_with_a_refused_gate() {
+fn a_sound_check_never_touches_the_heap_even_with_a_refused_gate() {
     let mut listener = Listener::new(&settings(ALTO), DEFAULT_TOLERANCE).unwrap();
     let neighbor = sing(57, -20.0, 1);
     let calls = heap_calls_in(|| {
@@ -121,17 +123,13 @@ fn nor_does_a_sound_check_even_with_a_refused_gate() {
 }
 
 #[test]
-fn nor_does_a_note_of_ten_minutes() {
+fn a_note_of_ten_minutes_never_touches_the_heap() {
     let mut listener = Listener::new(&settings(ALTO), DEFAULT_TOLERANCE).unwrap();
-    let step = TAU * 440.0 * (-24.0_f64 / 1200.0).exp2() / SAMPLE_RATE as f64;
     let calls = heap_calls_in(|| {
         listener.start_note(69).unwrap();
-        let (mut piece, mut phase) = ([0; 480], 0.0_f64);
+        let (mut piece, mut voice) = ([0; 480], tone(&PLAIN, 440.0, |_| -24.0));
         for _ in 0..600 * SAMPLE_RATE as usize / piece.len() {
-            for sample in &mut piece {
-                *sample = (3800.0 * phase.sin() + 1900.0 * (2.0 * phase).sin()).round() as i16;
-                phase += step;
-            }
+            piece.fill_with(|| voice.next().unwrap().round() as i16);
             listener.hear(&piece).unwrap();
         }
         let steady = Intonation {

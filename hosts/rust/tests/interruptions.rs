@@ -5,7 +5,7 @@ mod voices;
 use singers::{center_of, settings, verdict_on, OTHER_PARTS};
 use std::f64::consts::TAU;
 use stet_choirpitch::Settings;
-use voices::{Rng, RATE};
+use voices::{swing, tone, Rng, PLAIN, RATE};
 
 const NOTES: u32 = 100;
 
@@ -38,15 +38,11 @@ impl Note {
 
     /// `heard` turns each sample, at its time in seconds, into what reaches the microphone.
     fn sing(&self, mut heard: impl FnMut(f64, f64) -> f64) -> Vec<i16> {
-        let mut phase = 0.0_f64;
-        (0..(self.seconds * RATE) as usize)
-            .map(|i| {
-                let time = i as f64 / RATE;
-                let sample = 3800.0 * phase.sin() + 1900.0 * (2.0 * phase).sin();
-                let cents = self.center + self.cents_each_way * (TAU * self.hz * time).sin();
-                phase += TAU * 440.0 * (cents / 1200.0).exp2() / RATE;
-                heard(sample, time).round() as i16
-            })
+        let above_a4 = |i| self.center + swing(self.cents_each_way, self.hz, 0.0, i);
+        tone(&PLAIN, 440.0, above_a4)
+            .take((self.seconds * RATE) as usize)
+            .enumerate()
+            .map(|(i, sample)| heard(sample, i as f64 / RATE).round() as i16)
             .collect()
     }
 }

@@ -9,7 +9,7 @@ use singers::{
 };
 use std::f64::consts::TAU;
 use stet_choirpitch::{Report, Settings};
-use voices::{Entry, Rng, Throat, RATE, VOWELS};
+use voices::{swing, tone, Entry, Rng, Throat, PLAIN, RATE, VOWELS};
 
 /// Breath scatters an estimate, but a wrong period is at least a fifth away.
 const WRONG_CENTS: f64 = 350.0;
@@ -85,7 +85,7 @@ fn any_entry(hz: f64, rng: &mut Rng) -> Entry {
     let swell_seconds = rng.between(0.1, 1.0);
     Entry {
         hz,
-        harmonics: [3800.0, 1900.0],
+        harmonics: PLAIN,
         resonance_hz: hz * rng.between(0.5, 3.0),
         seed: rng.next() as u32,
         swell_seconds,
@@ -98,7 +98,7 @@ fn any_entry(hz: f64, rng: &mut Rng) -> Entry {
 fn the_entries_are_those_of_the_librarys_own_tests() {
     let entry = Entry {
         hz: 345.0,
-        harmonics: [3800.0, 1900.0],
+        harmonics: PLAIN,
         resonance_hz: 520.0,
         seed: 2,
         swell_seconds: 0.6,
@@ -220,17 +220,12 @@ fn vibrato(harmonics: &[f64], seconds: f64, rng: &mut Rng) -> (Settings, f64, Ve
     let (low, high) = rng.choose(&PARTS);
     let hz = rng.between(1.1 * low as f64, 0.9 * high as f64);
     let (depth, rate) = (rng.between(0.0, 150.0), rng.between(4.5, 7.0));
-    let (start, mut phase) = (rng.between(0.0, TAU), 0.0);
-    let samples: Vec<i16> = (0..(seconds * RATE) as usize)
-        .map(|i| {
-            let off = depth * (start + TAU * rate * i as f64 / RATE).sin();
-            phase += TAU * hz * (off / 1200.0).exp2() / RATE;
-            let partials = harmonics.iter().zip(1..);
-            let tone: f64 = partials
-                .map(|(a, k)| a * (f64::from(k) * phase).sin())
-                .sum();
-            (3000.0 * tone).round() as i16
-        })
+    let start = rng.between(0.0, TAU);
+    // The counts were measured on notes that start one sample into the tone.
+    let samples = tone(harmonics, hz, |i| swing(depth, rate, start, i))
+        .skip(1)
+        .take((seconds * RATE) as usize)
+        .map(|sample| (3000.0 * sample).round() as i16)
         .collect();
     (settings((low, high)), hz, samples)
 }

@@ -8,18 +8,18 @@ use singers::{
 };
 use std::thread;
 use stet_choirpitch::{Report, Settings, Verdict};
-use voices::{Extra, Rng, Vibrato, RATE, VOWELS};
+use voices::{Extra, Rng, Vowel, RATE, VOWELS};
 
 const AH: [f64; 3] = VOWELS[0];
 const OH: [f64; 3] = VOWELS[3];
 
-fn verdict_on_vowel(range: Range, note: Vibrato) -> Verdict {
+fn verdict_on_vowel(range: Range, note: Vowel) -> Verdict {
     verdict_on(&note.sing(&mut Rng::new(1)), &settings(range), note.target)
 }
 
 /// Expects the verdict that suits the note's center, and a center within 10 cents of that.
 #[track_caller]
-fn assert_judged_rightly(range: Range, note: Vibrato) {
+fn assert_judged_rightly(range: Range, note: Vowel) {
     let verdict = verdict_on_vowel(range, note);
     let is_right = match &verdict {
         Verdict::InTune(_) => note.center == 0,
@@ -37,7 +37,7 @@ fn an_ordinary_vibrato_with_a_little_breath() {
         (ALTO, AH, 65, 0, 15.0),
         (ALTO, OH, 60, -24, 15.0),
     ] {
-        let note = Vibrato {
+        let note = Vowel {
             target,
             center,
             cents_each_way: 80.0,
@@ -52,7 +52,7 @@ fn an_ordinary_vibrato_with_a_little_breath() {
 
 #[test]
 fn an_ordinary_vibrato_with_an_echo() {
-    let echoed = |target, center| Vibrato {
+    let echoed = |target, center| Vowel {
         target,
         center,
         cents_each_way: 100.0,
@@ -76,7 +76,7 @@ fn a_low_voices_wide_vibrato_on_an_open_vowel() {
         (OTHER_TENOR, OH, 49, 143.0, 6.9, 3.0, -30),
     ] {
         for center in [0, flat] {
-            let note = Vibrato {
+            let note = Vowel {
                 target,
                 center,
                 cents_each_way,
@@ -126,7 +126,7 @@ fn vowels(extra: Extra, seed: u64, for_each_voice: usize) -> Outcomes {
     let (mut outcomes, mut rng) = (Outcomes::default(), Rng::new(seed));
     for range in OTHER_PARTS.repeat(for_each_voice) {
         let (lowest, highest) = (note_at(range.0).ceil(), note_at(range.1).floor());
-        let note = Vibrato {
+        let note = Vowel {
             target: rng.between(lowest + 2.0, highest - 1.0) as i64,
             center: rng.between(-30.0, 30.0).round() as i64,
             cents_each_way: rng.between(0.0, 150.0),
@@ -193,7 +193,7 @@ fn the_counts_for_3200_vowels() {
 /// This is a limit that README.md gives. The echo bends the estimates themselves.
 #[test]
 fn an_echo_can_still_skew_a_high_voices_wide_vibrato() {
-    let note = Vibrato {
+    let note = Vowel {
         target: 82,
         center: 0,
         cents_each_way: 146.0,

@@ -1,5 +1,11 @@
-//! The `Entry` and the `Throat` of voices.tests, which describes them. They're here too since a
-//! survey needs thousands of notes, and only the built library is fast enough for that.
+//! Synthetic voices, and the random numbers that draw them:
+//! - `tone`, a sum of harmonics at any pitch, and `swing`, which gives a pitch a vibrato
+//! - `Entry`, a tone that swells out of breath
+//! - `Throat`, a vowel whose periods are uneven
+//! - `Vowel`, a vowel with a vibrato, and perhaps breath or an echo
+//!
+//! voices.tests describes `Entry` and `Throat`. They're here too since a survey needs thousands of
+//! notes, and only the built library is fast enough for that.
 #![allow(dead_code)] // Each test file uses only some of the voices.
 use std::f64::consts::{PI, TAU};
 
@@ -31,6 +37,32 @@ impl Rng {
     fn normal(&mut self) -> f64 {
         (-2.0 * (1.0 - self.between(0.0, 1.0)).ln()).sqrt() * self.between(0.0, TAU).cos()
     }
+}
+
+/// The amplitudes of the usual tone's harmonics.
+pub const PLAIN: [f64; 2] = [3800.0, 1900.0];
+
+/// An endless tone, whose phase starts at 0. `cents_at` says how far each sample is above `hz`. It
+/// doesn't use the heap, so the tests of the audio thread can sing it as they go.
+pub fn tone<'a>(
+    harmonics: &'a [f64],
+    hz: f64,
+    cents_at: impl Fn(usize) -> f64 + 'a,
+) -> impl Iterator<Item = f64> + 'a {
+    let mut phase = 0.0;
+    (0..).map(move |i| {
+        let partials = harmonics.iter().zip(1..);
+        let sample = partials
+            .map(|(a, k)| a * (f64::from(k) * phase).sin())
+            .sum();
+        phase += TAU * hz * (cents_at(i) / 1200.0).exp2() / RATE;
+        sample
+    })
+}
+
+/// How many cents a vibrato is above its center at sample `i`. `start` is its phase at sample 0.
+pub fn swing(cents_each_way: f64, hz: f64, start: f64, i: usize) -> f64 {
+    cents_each_way * (start + TAU * hz * i as f64 / RATE).sin()
 }
 
 pub struct Entry {
@@ -115,7 +147,7 @@ pub enum Extra {
 
 /// A throat with no jitter or shimmer, whose pitch swings around `center` cents from a MIDI note.
 #[derive(Clone, Copy, Debug)]
-pub struct Vibrato {
+pub struct Vowel {
     pub target: i64,
     pub center: i64,
     pub cents_each_way: f64,
@@ -125,7 +157,7 @@ pub struct Vibrato {
     pub seconds: f64,
 }
 
-impl Vibrato {
+impl Vowel {
     pub fn sing(&self, rng: &mut Rng) -> Vec<i16> {
         let size = (self.seconds * RATE) as usize;
         let above_a4 = (100 * (self.target - 69) + self.center) as f64;
@@ -134,7 +166,7 @@ impl Vibrato {
             let flow = puff(phase);
             sound.push(flow - last_flow);
             last_flow = flow;
-            let cents = above_a4 + self.cents_each_way * (TAU * self.hz * i as f64 / RATE).sin();
+            let cents = above_a4 + swing(self.cents_each_way, self.hz, 0.0, i);
             phase = (phase + 440.0 * (cents / 1200.0).exp2() / RATE) % 1.0;
         }
         let mut sound = through_vowel(sound, self.formants, 3000.0);
