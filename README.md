@@ -172,7 +172,7 @@ hosts/rust/tests/survey.rs counts these on synthetic notes with fixed seeds, in 
 | Vowels whose periods vary by 0.5% in length and 3% in strength | 1,000 | 0 | 0 |
 | Rough ones, at 2% and 8% | 1,000 | 0 | 29 |
 
-It also averages two-second notes with a vibrato of up to 150 cents each way, 200 for each row.
+hosts/rust/tests/vibrato/tones.rs averages two-second notes with a vibrato of up to 150 cents each way, 200 for each row.
 
 | Voice | Block size | Over 10 cents from its center | With no pitch at all |
 |-|-|-:|-:|
@@ -199,7 +199,7 @@ slow/vowels.sh gives a listener 3,200 three-second vowels, for all four voices, 
 | With an echo, 60 ms later and a fifth as large | 775 | 0 | 25 | 715 | 2 |
 | All 3,200 | 2,936 | 0 | 264 | 2,846 | 19 |
 
-Another draw, of 9,600, had 13 wrong. hosts/rust/tests/interruptions.rs also interrupts 500 vibratos by silence, noise, the gate or an end of the range. None gets a wrong center, and about a third get one at all.
+Another draw, of 9,600, had 13 wrong. hosts/rust/tests/vibrato/interruptions.rs also interrupts 500 vibratos by silence, noise, the gate or an end of the range. None gets a wrong center, and about a third get one at all.
 
 ## What's proved
 These rules are about the library's own pitches and estimates. **It isn't proved that those match what was sung, so nor is it that an in-tune singer is called in tune.** That the rules find a vibrato's center, or refuse it when they can't, is only tested.

@@ -1,11 +1,8 @@
 //! Whatever interrupts a note, it gets the center that was sung or none.
-mod singers;
-mod voices;
-
-use singers::{center_of, settings, verdict_on, OTHER_PARTS};
+use crate::singers::{center_of, settings, verdict_on, OTHER_PARTS};
+use crate::voices::{swing, tone, Rng, PLAIN, RATE};
 use std::f64::consts::TAU;
 use stet_choirpitch::Settings;
-use voices::{swing, tone, Rng, PLAIN, RATE};
 
 const NOTES: u32 = 100;
 

@@ -1,14 +1,12 @@
-//! A vibrato gets the center that it swings around, though a tracker reports only part of its swing.
-mod singers;
-mod voices;
-
-use singers::{
+//! Vibratos on vowels, where breath, an echo or the vowel makes a tracker report only part of the
+//! swing.
+use crate::singers::{
     assert_at_most, center_of, min_block_size, reports_on, settings, verdict_on, Range, ALTO,
     OTHER_BASS, OTHER_PARTS, OTHER_TENOR, SOPRANO,
 };
+use crate::voices::{Extra, Rng, Vowel, RATE, VOWELS};
 use std::thread;
 use stet_choirpitch::{Report, Settings, Verdict};
-use voices::{Extra, Rng, Vowel, RATE, VOWELS};
 
 const AH: [f64; 3] = VOWELS[0];
 const OH: [f64; 3] = VOWELS[3];
