@@ -1,10 +1,11 @@
 // Notes whose verdicts could mislead a director. The documents give each of these as a limit, so
 // mend those if an answer here changes.
 
+import math { tau }
 import ./choirpitch { Listener, Settings, Verdict }
-import ./helpers { alto, at, hear_note, verdict_on }
+import ./helpers { alto, at, block_size, blocks_in_ending, hear_note, verdict_on }
 import ./tones { Tone, gliding, hz_of, mixed, recorded, second, sine, tone }
-import ./voices { Voice }
+import ./voices { Voice, detuned }
 
 test "a neighbor on another note can move a center, even after a sound check" {
   (cents, share, verdict) = each(
@@ -67,4 +68,27 @@ test "a raised gate also shuts out the singer's own soft note" {
   var listener = Listener.new(Settings { ..alto, gate })
   hear_note(edit listener, tone(-24, amplitude: 380.0))
   expect listener.verdict() == verdict and listener.level() == 305
+}
+
+test "a wide vibrato can make a short note seem out of tune, and a long one seem to drift" {
+  samples = gliding(231 * block_size, i => -100.0 * (tau * 5.5 * F64(i) / 48_000.0).cos())
+  expect verdict_on(samples[..37_000]) == :flat(at(-12))
+  expect verdict_on(samples) == :in_tune(at(0, 9))
+}
+
+test "errors on both sides of a note cancel out" {
+  size = 2 * second + blocks_in_ending * block_size
+  expect verdict_on(gliding(size, i => if i < 55_000 { -100.0 } else { 100.0 })) == :in_tune(at(0))
+}
+
+test "a slip of under half a note is left out if it's wide, and otherwise moves the center" {
+  size = 2 * second + blocks_in_ending * block_size
+  expect verdict_on(gliding(size, i => if i < 57_600 { 0.0 } else { -1200.0 })) == :in_tune(at(0))
+  expect verdict_on(gliding(size, i => if i < 28_800 { -200.0 } else { 0.0 })) == :flat(at(-35))
+}
+
+test "a resting singer gets a neighbor's verdict, unless the gate is above that" {
+  samples = Voice { hz: detuned(440.0, -24.0), level: 300.0 }.sing(second)
+  expect verdict_on(samples) == :flat(at(-24))
+  expect verdict_on(samples, settings: Settings { ..alto, gate: 400 }) == :resting
 }

@@ -1,63 +1,25 @@
-import math { tau }
 import random
+import ./helpers { a4, alto, at, block_size, size_for_drift }
 import ./model
+import ./tones { gliding, scoop, second, tone, zeros }
 import ./tracker { Hz }
-import ./verdict { Intonation }
 import ./voices { Voice, detuned }
 
-const alto = Settings { sample_rate: 48_000, lowest_hz: 160, highest_hz: 750 }
-const second = 48_000
-const ending = 15 * 642
-const a4 = 69
-
-// Returns a tone whose cents from A4 are given for each sample.
-fn gliding(size: Size, cents_at: fn(Int) -> F64, amplitude: F64 = 3800.0) -> List<i16> {
-  swelling(size, cents_at, _ => amplitude)
-}
-
-fn swelling(size: Size, cents_at: fn(Int) -> F64, amplitude_at: fn(Int) -> F64) -> List<i16> {
-  var samples = List<i16>(), phase = 0.0
-  for i in 0..size {
-    amplitude = amplitude_at(i)
-    sample = amplitude * phase.sin() + amplitude / 2.0 * (2.0 * phase).sin()
-    samples.push(i16(sample.round().to_int() else panic("too loud")))
-    phase += tau * detuned(440.0, cents_at(i)) / 48_000.0
-  }
-
-  samples
-}
-
-fn tone(cents: Int, size: Size = second) -> List<i16> { gliding(size, _ => F64(cents)) }
-fn zeros(size: Size) -> List<i16> { List.filled(size, i16(0)) }
-
-fn alternating(one: i16, other: i16, size: Size = 642) -> List<i16> {
+fn alternating(one: i16, other: i16, size: Size = block_size) -> List<i16> {
   List.filled_by(size, i => if i % 2 == 0 { one } else { other })
 }
 
 // What a resting singer's microphone picks up.
 fn neighbor() -> List<i16> { gliding(second, _ => 15.0, 210.0) }
 
-fn scoop() -> List<i16> {
-  gliding(57_600, i => min(300.0 * F64(i) / 14_400.0 - 300.0, 0.0))
-}
-
 fn sag() -> List<i16> {
   gliding(3 * second, i => if i < 72_000 { 0.0 } else { -30.0 })
 }
-
-fn at(center: Cents, drift: Int? = none) -> Intonation { Intonation { center, drift } }
 
 fn listening() -> Listener {
   var listener = Listener.new(alto)
   listener.start_note(a4)
   listener
-}
-
-fn verdict_on(samples: [i16], target: Int = a4, gate: Level = alto.gate) -> Verdict {
-  var listener = Listener.new(Settings { ..alto, gate })
-  listener.start_note(target)
-  listener.hear(samples)
-  listener.verdict()
 }
 
 fn Listener.verdict_on_new_note(edit self, samples: [i16]) -> Verdict {
@@ -66,28 +28,11 @@ fn Listener.verdict_on_new_note(edit self, samples: [i16]) -> Verdict {
   @verdict()
 }
 
-test "a scoop doesn't make a note flat" { expect verdict_on(scoop()) == :in_tune(at(0)) }
-
-test "a steady note is in tune, flat, sharp or wrong" {
-  expect verdict_on(tone(-10)) == :in_tune(at(-10))
-  expect verdict_on(tone(10)) == :in_tune(at(10))
-  expect verdict_on(tone(-11)) == :flat(at(-11))
-  expect verdict_on(tone(11)) == :sharp(at(11))
-  expect verdict_on(tone(-75)) == :flat(at(-75))
-  expect verdict_on(tone(-76)) == :wrong_note(at(-76))
-  expect verdict_on(tone(-1200)) == :wrong_note(at(-1200))
-}
-
 test "a wider tolerance lets more be in tune" {
   var listener = Listener.new(alto, 25)
   listener.start_note(a4)
   listener.hear(tone(-24))
   expect listener.verdict() == :in_tune(at(-24))
-}
-
-test "a slip of an octave doesn't move the center" {
-  slip = gliding(2 * second, i => if second <= i < 62_400 { -1220.0 } else { -20.0 })
-  expect verdict_on(slip) == :flat(at(-20))
 }
 
 test "a sag shows as a drift, however the note is split and whenever it's asked for" {
@@ -102,77 +47,13 @@ test "a sag shows as a drift, however the note is split and whenever it's asked 
   expect listener.verdict() == :flat(at(-16, -30))
 }
 
-fn wave(hz: F64, sample: Int) -> F64 { (tau * hz * F64(sample) / 48_000.0).sin() }
-
-// Its loudness swings with its pitch.
-fn soft_vibrato(hz: F64) -> List<i16> {
-  swelling(4 * second, i => 100.0 * wave(hz, i), i => 570.0 * (1.0 + 0.25 * wave(hz, i)))
-}
-
-test "a vibrato that dips under the gate isn't called out of tune" {
-  (hz, gate) = each((5.5, 350), (4.5, 352))
-  expect verdict_on(soft_vibrato(hz), gate: gate) is :in_tune(_) | :unclear
-}
-
-test "one that seldom does is still in tune" {
-  expect verdict_on(soft_vibrato(5.5), gate: 332) is :in_tune(_)
-}
-
-test "a vibrato that just crosses an end of the range isn't called out of tune" {
-  (target, cents) = each((77, 128.0), (52, 54.0))
-  samples = gliding(4 * second, i => 100.0 * F64(target - a4) + cents * wave(5.5, i))
-  expect verdict_on(samples, target) is :in_tune(_) | :unclear
-}
-
-test "a steady note with a few short breaks keeps its center" {
-  var samples = tone(-24, 4 * second)
-  for start in [second, 2 * second, 3 * second] { samples[start..start + 4800].fill(0) }
-  expect verdict_on(samples) == :flat(at(-24, 0))
-}
-
-test "moving to the next note a moment early doesn't hide a flat one" {
-  expect verdict_on(gliding(72_000, i => if i < 64_800 { -24.0 } else { 176.0 })) == :flat(at(-24))
-}
-
-// It's in tune for this many samples, and then falls by 300 cents over 0.2 seconds.
-fn falling_away(size: Size) -> List<i16> {
-  gliding(size + 9600, i => min(-300.0 * F64(i - size) / 9600.0, 0.0))
-}
-
-test "falling away doesn't make a note flat, or give it a drift" {
-  expect verdict_on(falling_away(110_400)) == :in_tune(at(0))
-  expect verdict_on(falling_away(182_400)) == :in_tune(at(0, 0))
-}
-
-test "a note has an ending once it has a second of held pitches" {
-  samples = gliding(98 * 642, i => if i < 83 * 642 { 0.0 } else { 100.0 })
-  expect verdict_on(samples[..97 * 642]) == :sharp(at(19))
-  expect verdict_on(samples) == :in_tune(at(0))
-}
-
-test "a drift needs two seconds besides the ending" {
-  expect verdict_on(tone(-24, 187 * 642)) == :flat(at(-24))
-  expect verdict_on(tone(-24, 188 * 642)) == :flat(at(-24, 0))
-}
-
-test "a singer with no center gets a reason" {
-  expect verdict_on([]) == :resting
-  expect verdict_on(zeros(second)) == :resting
-  expect verdict_on(tone(1200)) == :no_pitch_in_range
-  expect verdict_on(gliding(second, i => F64(i / 3840 % 2 * 500))) == :unclear
-}
-
 test "a note is too short until its last block is whole" {
-  samples = tone(0, 34_026)
+  samples = tone(0, (7 * second / 10).round_up(block_size))
   var listener = listening()
-  listener.hear(samples[..34_025])
+  listener.hear(samples[..samples.size - 1])
   expect listener.verdict() == :too_short
-  listener.hear(samples[34_025..])
+  listener.hear(samples[samples.size - 1..])
   expect listener.verdict() == :in_tune(at(0))
-}
-
-test "silence around a note doesn't count against it" {
-  expect verdict_on(zeros(3 * second) + tone(-24) + zeros(3 * second)) == :flat(at(-24))
 }
 
 test "samples and verdicts are refused before any note" {
@@ -196,10 +77,9 @@ test "a bad target changes nothing, and a good one forgets the last note" {
 }
 
 test "a repeated note has to settle again, and gets none of the last one's samples" {
-  // A drift needs 8 blocks to settle, 15 for the entry, 150 that are held and 15 to end.
-  samples = tone(0, 188 * 642)
+  samples = tone(0, size_for_drift)
   var listener = listening()
-  listener.hear(samples[..20 * 642 - 1])
+  listener.hear(samples[..20 * block_size - 1])
   listener.start_note(a4)
   listener.hear(samples[..samples.size - 1])
   expect listener.verdict() == :in_tune(at(0))
@@ -237,7 +117,7 @@ test "a note's level is that of its loudest whole block, however it's split" {
   samples = alternating(300, -300)
     + alternating(700, -700)
     + alternating(20, -20)
-    + alternating(9000, -9000, 640)
+    + alternating(9000, -9000, block_size - 2)
   for piece in samples.chunks(each(samples.size, 1)) { listener.hear(piece) }
   expect listener.level() == 700
   listener.hear([9000, -9000])
@@ -289,7 +169,7 @@ test "a gate can be set before any note, and turned down again" {
 }
 
 test "a note with no whole block yet goes by a new gate" {
-  heard = each(0, 1, 641)
+  heard = each(0, 1, block_size - 1)
   samples = neighbor()
   var listener = listening()
   listener.hear(samples[..heard])
@@ -299,7 +179,7 @@ test "a note with no whole block yet goes by a new gate" {
 }
 
 test "a note with a whole block keeps its gate, and the next note gets the new one" {
-  heard = each(642, 24_000, second)
+  heard = each(block_size, 24_000, second)
   (first, then) = each((100, 332), (332, 100))
   samples = neighbor()
   var listener = listening()
@@ -313,8 +193,7 @@ test "a note with a whole block keeps its gate, and the next note gets the new o
 }
 
 test "setting the gate loses none of a note's samples, and doesn't make it settle again" {
-  // These are just enough for a drift.
-  samples = tone(0, 188 * 642)
+  samples = tone(0, size_for_drift)
   var listener = listening()
   for piece in samples.chunks(500) {
     listener.hear(piece)
@@ -336,35 +215,6 @@ test "a gate is from 0 to 32,768, and any other changes nothing" {
   expect listener.verdict_on_new_note(tone(-24)) == :resting
   listener.set_gate(0)
   expect listener.verdict_on_new_note(zeros(second)) == :no_pitch_in_range and listener.level() == 0
-}
-
-// The next four are limits that README.md gives.
-test "a wide vibrato can make a short note seem out of tune, and a long one seem to drift" {
-  samples = gliding(231 * 642, i => -100.0 * (tau * 5.5 * F64(i) / 48_000.0).cos())
-  expect verdict_on(samples[..37_000]) == :flat(at(-12))
-  expect verdict_on(samples) == :in_tune(at(0, 9))
-}
-
-test "errors on both sides of a note cancel out" {
-  expect verdict_on(gliding(2 * second + ending, i => if i < 55_000 { -100.0 } else { 100.0 }))
-    == :in_tune(at(0))
-}
-
-test "a slip of under half a note is left out if it's wide, and otherwise moves the center" {
-  expect verdict_on(gliding(2 * second + ending, i => if i < 57_600 { 0.0 } else { -1200.0 }))
-    == :in_tune(at(0))
-  expect verdict_on(gliding(2 * second + ending, i => if i < 28_800 { -200.0 } else { 0.0 }))
-    == :flat(at(-35))
-}
-
-test "a resting singer gets a neighbor's verdict, unless the gate is above that" {
-  samples = Voice { hz: detuned(440.0, -24.0), level: 300.0 }.sing(second)
-  expect verdict_on(samples) == :flat(at(-24))
-
-  var listener = Listener.new(Settings { ..alto, gate: 400 })
-  listener.start_note(a4)
-  listener.hear(samples)
-  expect listener.verdict() == :resting
 }
 
 // Its blocks are short, so that many notes can be tried.

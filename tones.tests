@@ -42,6 +42,11 @@ pub fn tone(cents: Int, size: Size = second, amplitude: F64 = 3800.0) -> List<i1
   gliding(size, _ => F64(cents), amplitude)
 }
 
+// It rises from 300 cents below to the note over 0.3 seconds, and lasts 1.2.
+pub fn scoop() -> List<i16> {
+  gliding(57_600, i => min(300.0 * F64(i) / 14_400.0 - 300.0, 0.0))
+}
+
 pub fn zeros(size: Size) -> List<i16> { List.filled(size, i16(0)) }
 
 // The height of a sine wave at this sample, from -1 to 1.
