@@ -1,220 +1,15 @@
+// A listener's calls. notes.tests has the verdicts on whole notes, and sound_check.tests has the
+// level and the gate.
+
 import random
-import ./helpers { a4, alto, at, block_size, size_for_drift }
+import ./helpers { a4, alto, at, block_size, hear_note, size_for_drift }
 import ./model
-import ./tones { gliding, scoop, second, tone, zeros }
+import ./tones { gliding, scoop, second, tone }
 import ./tracker { Hz }
 import ./voices { Voice, detuned }
 
-fn alternating(one: i16, other: i16, size: Size = block_size) -> List<i16> {
-  List.filled_by(size, i => if i % 2 == 0 { one } else { other })
-}
-
-// What a resting singer's microphone picks up.
-fn neighbor() -> List<i16> { gliding(second, _ => 15.0, 210.0) }
-
 fn sag() -> List<i16> {
   gliding(3 * second, i => if i < 72_000 { 0.0 } else { -30.0 })
-}
-
-fn listening() -> Listener {
-  var listener = Listener.new(alto)
-  listener.start_note(a4)
-  listener
-}
-
-fn Listener.verdict_on_new_note(edit self, samples: [i16]) -> Verdict {
-  @start_note(a4)
-  @hear(samples)
-  @verdict()
-}
-
-test "a wider tolerance lets more be in tune" {
-  var listener = Listener.new(alto, 25)
-  listener.start_note(a4)
-  listener.hear(tone(-24))
-  expect listener.verdict() == :in_tune(at(-24))
-}
-
-test "a sag shows as a drift, however the note is split and whenever it's asked for" {
-  size = each(1, 128, 4096, 3 * second)
-  var listener = listening()
-  for piece in sag().chunks(size) {
-    listener.hear(piece)
-    listener.hear([])
-    _ = listener.verdict()
-  }
-
-  expect listener.verdict() == :flat(at(-16, -30))
-}
-
-test "a note is too short until its last block is whole" {
-  samples = tone(0, (7 * second / 10).round_up(block_size))
-  var listener = listening()
-  listener.hear(samples[..samples.size - 1])
-  expect listener.verdict() == :too_short
-  listener.hear(samples[samples.size - 1..])
-  expect listener.verdict() == :in_tune(at(0))
-}
-
-test "samples and verdicts are refused before any note" {
-  var listener = Listener.new(alto)
-  expect listener.start_note(-1) fails :not_a_note(-1)
-  expect listener.hear(each(tone(0), [])) fails :no_note_started
-  expect listener.verdict() fails :no_note_started
-  listener.start_note(each(0, 127))
-  expect listener.verdict() == :resting
-}
-
-test "a bad target changes nothing, and a good one forgets the last note" {
-  var listener = listening()
-  listener.hear(sag())
-  expect listener.start_note(128) fails :not_a_note(128)
-  expect listener.verdict() == :flat(at(-16, -30))
-  listener.start_note(a4)
-  expect listener.verdict() == :resting
-  listener.hear(scoop())
-  expect listener.verdict() == :in_tune(at(0))
-}
-
-test "a repeated note has to settle again, and gets none of the last one's samples" {
-  samples = tone(0, size_for_drift)
-  var listener = listening()
-  listener.hear(samples[..20 * block_size - 1])
-  listener.start_note(a4)
-  listener.hear(samples[..samples.size - 1])
-  expect listener.verdict() == :in_tune(at(0))
-  listener.hear(samples[samples.size - 1..])
-  expect listener.verdict() == :in_tune(at(0, 0))
-}
-
-test "a listener's settings are refused as a tracker's are, and a refusal says what's wrong" {
-  expect Listener.new(Settings { ..alto, lowest_hz: 750 }) fails :empty_range
-  expect "{BadCall.not_a_note(128)}" == "128 isn't a MIDI note, from 0 to 127"
-  expect "{BadCall.no_note_started}" == "no note has been started"
-  expect "{BadCall.not_a_gate(-1)}" == "-1 isn't a gate, from 0 to 32768"
-}
-
-test "there's room for both ends of any range, in any tuning and from any target" (
-  one: Hz,
-  other: Hz,
-  a4_hz: Hz,
-) {
-  settings = Settings { ..alto, lowest_hz: min(one, other), highest_hz: max(one, other), a4_hz }
-  for target in 0..128 {
-    for hz in [one, other] {
-      cents = whole(cents_above(F64(hz), target, a4_hz))
-      expect 0 <= cents - bottom_of_range(settings, target) < width_of_range(settings)
-    }
-  }
-}
-
-test "a note's level is that of its loudest whole block, however it's split" {
-  var listener = Listener.new(alto)
-  expect listener.level() fails :no_note_started
-  listener.start_note(a4)
-  expect listener.level() == 0
-
-  samples = alternating(300, -300)
-    + alternating(700, -700)
-    + alternating(20, -20)
-    + alternating(9000, -9000, block_size - 2)
-  for piece in samples.chunks(each(samples.size, 1)) { listener.hear(piece) }
-  expect listener.level() == 700
-  listener.hear([9000, -9000])
-  expect listener.level() == 9000
-
-  expect listener.start_note(128) fails :not_a_note(128)
-  expect listener.level() == 9000
-  listener.start_note(a4)
-  expect listener.level() == 0
-}
-
-test "a level counts silent blocks, leaves out a DC offset, and is rounded down" {
-  var listener = listening()
-  listener.hear(alternating(1050, 950))
-  expect listener.verdict() == :resting and listener.level() == 50
-  listener.start_note(a4)
-  listener.hear(alternating(32_767, -32_768))
-  expect listener.level() == 32_767
-}
-
-test "asking for the level changes nothing" {
-  var listener = listening()
-  for piece in neighbor().chunks(500) {
-    listener.hear(piece)
-    _ = listener.level()
-  }
-
-  expect listener.verdict() == :sharp(at(15)) and listener.level() == 166
-}
-
-test "a sound check shuts out a neighbor, and not the singer" {
-  var listener = Listener.new(alto)
-  expect listener.verdict_on_new_note(neighbor()) == :sharp(at(15)) and listener.level() == 166
-  listener.set_gate(332)
-  expect listener.verdict_on_new_note(neighbor()) == :resting and listener.level() == 166
-  expect listener.verdict_on_new_note(tone(-24)) == :flat(at(-24)) and listener.level() == 3054
-  expect listener.verdict_on_new_note(neighbor()) == :resting
-}
-
-test "a gate can be set before any note, and turned down again" {
-  var listener = Listener.new(alto)
-  listener.set_gate(167)
-  expect listener.level() fails :no_note_started
-  expect listener.verdict_on_new_note(neighbor()) == :resting
-  listener.set_gate(166)
-  expect listener.verdict_on_new_note(neighbor()) == :too_short
-  listener.set_gate(100)
-  expect listener.verdict_on_new_note(neighbor()) == :sharp(at(15))
-}
-
-test "a note with no whole block yet goes by a new gate" {
-  heard = each(0, 1, block_size - 1)
-  samples = neighbor()
-  var listener = listening()
-  listener.hear(samples[..heard])
-  listener.set_gate(332)
-  listener.hear(samples[heard..])
-  expect listener.verdict() == :resting
-}
-
-test "a note with a whole block keeps its gate, and the next note gets the new one" {
-  heard = each(block_size, 24_000, second)
-  (first, then) = each((100, 332), (332, 100))
-  samples = neighbor()
-  var listener = listening()
-  listener.set_gate(first)
-  listener.hear(samples[..heard])
-  listener.set_gate(then)
-  listener.hear(samples[heard..])
-  expect listener.verdict() == if first == 100 { :sharp(at(15)) } else { :resting }
-  expect listener.verdict_on_new_note(samples)
-    == if then == 100 { :sharp(at(15)) } else { :resting }
-}
-
-test "setting the gate loses none of a note's samples, and doesn't make it settle again" {
-  samples = tone(0, size_for_drift)
-  var listener = listening()
-  for piece in samples.chunks(500) {
-    listener.hear(piece)
-    listener.set_gate(332)
-  }
-
-  expect listener.verdict() == :in_tune(at(0, 0))
-}
-
-test "a gate is from 0 to 32,768, and any other changes nothing" {
-  var listener = Listener.new(alto)
-  listener.set_gate(332)
-  for gate in [-1, 32_769, Int.min_value(), Int.max_value()] {
-    expect listener.set_gate(gate) fails :not_a_gate(gate)
-  }
-
-  expect listener.verdict_on_new_note(neighbor()) == :resting
-  listener.set_gate(32_768)
-  expect listener.verdict_on_new_note(tone(-24)) == :resting
-  listener.set_gate(0)
-  expect listener.verdict_on_new_note(zeros(second)) == :no_pitch_in_range and listener.level() == 0
 }
 
 // Its blocks are short, so that many notes can be tried.
@@ -256,6 +51,91 @@ fn sounds_in(samples: [i16], target: Int, size: Size, gate: Level = small.gate) 
 
   sounds
 }
+
+// **Hearing a note.**
+
+test "a wider tolerance lets more be in tune" {
+  var listener = Listener.new(alto, 25)
+  hear_note(edit listener, tone(-24))
+  expect listener.verdict() == :in_tune(at(-24))
+}
+
+test "a sag shows as a drift, however the note is split and whenever it's asked for" {
+  size = each(1, 128, 4096, 3 * second)
+  var listener = Listener.new(alto)
+  listener.start_note(a4)
+  for piece in sag().chunks(size) {
+    listener.hear(piece)
+    listener.hear([])
+    _ = listener.verdict()
+  }
+
+  expect listener.verdict() == :flat(at(-16, -30))
+}
+
+test "a note is too short until its last block is whole" {
+  samples = tone(0, (7 * second / 10).round_up(block_size))
+  var listener = Listener.new(alto)
+  hear_note(edit listener, samples[..samples.size - 1])
+  expect listener.verdict() == :too_short
+  listener.hear(samples[samples.size - 1..])
+  expect listener.verdict() == :in_tune(at(0))
+}
+
+test "a repeated note has to settle again, and gets none of the last one's samples" {
+  samples = tone(0, size_for_drift)
+  var listener = Listener.new(alto)
+  hear_note(edit listener, samples[..20 * block_size - 1])
+  hear_note(edit listener, samples[..samples.size - 1])
+  expect listener.verdict() == :in_tune(at(0))
+  listener.hear(samples[samples.size - 1..])
+  expect listener.verdict() == :in_tune(at(0, 0))
+}
+
+test "there's room for both ends of any range, in any tuning and from any target" (
+  one: Hz,
+  other: Hz,
+  a4_hz: Hz,
+) {
+  settings = Settings { ..alto, lowest_hz: min(one, other), highest_hz: max(one, other), a4_hz }
+  for target in 0..128 {
+    for hz in [one, other] {
+      cents = whole(cents_above(F64(hz), target, a4_hz))
+      expect 0 <= cents - bottom_of_range(settings, target) < width_of_range(settings)
+    }
+  }
+}
+
+// **Refusals.**
+
+test "samples and verdicts are refused before any note" {
+  var listener = Listener.new(alto)
+  expect listener.start_note(-1) fails :not_a_note(-1)
+  expect listener.hear(each(tone(0), [])) fails :no_note_started
+  expect listener.verdict() fails :no_note_started
+  listener.start_note(each(0, 127))
+  expect listener.verdict() == :resting
+}
+
+test "a bad target changes nothing, and a good one forgets the last note" {
+  var listener = Listener.new(alto)
+  hear_note(edit listener, sag())
+  expect listener.start_note(128) fails :not_a_note(128)
+  expect listener.verdict() == :flat(at(-16, -30))
+  listener.start_note(a4)
+  expect listener.verdict() == :resting
+  listener.hear(scoop())
+  expect listener.verdict() == :in_tune(at(0))
+}
+
+test "a listener's settings are refused as a tracker's are, and a refusal says what's wrong" {
+  expect Listener.new(Settings { ..alto, lowest_hz: 750 }) fails :empty_range
+  expect "{BadCall.not_a_note(128)}" == "128 isn't a MIDI note, from 0 to 127"
+  expect "{BadCall.no_note_started}" == "no note has been started"
+  expect "{BadCall.not_a_gate(-1)}" == "-1 isn't a gate, from 0 to 32768"
+}
+
+// **Random notes.**
 
 test "each of a listener's notes gets the model's level, and its verdict on a tracker's reports" {
   var rng = random.new(each(0..20))
@@ -304,10 +184,12 @@ test "a note rests with a gate just over its level, and not with one at its leve
   samples = wandering(edit rng)
   has_block = samples.size >= Tracker.new(small).min_block_size()
   var listener = Listener.new(small)
-  _ = listener.verdict_on_new_note(samples)
+  hear_note(edit listener, samples)
   loudest = listener.level()
   listener.set_gate(loudest + 1)
-  expect listener.verdict_on_new_note(samples) == :resting
+  hear_note(edit listener, samples)
+  expect listener.verdict() == :resting
   listener.set_gate(loudest)
-  expect (listener.verdict_on_new_note(samples) != :resting) == has_block
+  hear_note(edit listener, samples)
+  expect (listener.verdict() != :resting) == has_block
 }
