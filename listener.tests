@@ -54,7 +54,7 @@ fn sounds_in(samples: [i16], target: Int, size: Size, gate: Level = small.gate) 
 
 // **Hearing a note.**
 
-test "a wider tolerance lets more be in tune" {
+test "a wider tolerance lets a flatter note be in tune" {
   var listener = Listener.new(alto, 25)
   hear_note(edit listener, tone(-24))
   expect listener.verdict() == :in_tune(at(-24))

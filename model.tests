@@ -1,5 +1,6 @@
-// The rules for verdicts and levels, written plainly from the tickets' words, for the tests of
-// other modules.
+// The rules for verdicts and levels, written plainly, for the tests of other modules. README.md and
+// NOTES.md give them in words. This keeps every block in a list, and shares no function with the
+// code or its claims.
 
 import ./center { Center }
 import ./gap { Sound }

@@ -16,7 +16,7 @@ test "a weak fundamental that's steady settles the octave, even under a hiss" {
   expect not is_doubtful and (hz - 259.0).abs() < 2.0
 }
 
-test "breath that stands in for that voice's odd harmonics doesn't" {
+test "breath that stands in for a voice's odd harmonics leaves the octave in doubt" {
   entry = Entry {
     hz: 518.0,
     resonance_hz: 777.0,
@@ -30,7 +30,7 @@ test "breath that stands in for that voice's odd harmonics doesn't" {
   expect is_doubtful and (hz - 259.0).abs() < 2.0
 }
 
-test "nor does a resonance about an octave below the note, which uneven puffs have set ringing" {
+test "uneven puffs that ring a resonance about an octave below the note leave the octave in doubt" {
   throat = Throat { hz: 662.0, vowel: :ee, jitter: 0.005, shimmer: 0.08 }
   (is_doubtful, hz) = doubt_of(throat.sing(4096, 0).last_items(2048))
   expect is_doubtful and (hz - 331.0).abs() < 2.0

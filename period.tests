@@ -38,7 +38,7 @@ test "breath alone has no period" {
   expect period_of(Voice { hz: 220.0, level: 0.0, breath: 3000.0 }.sing(2048, each(0..5))) is none
 }
 
-test "nor has a constant, or a note that's too low to see" {
+test "a constant has no period, and nor has a note that's too low to see" {
   expect period_of(List.filled(2048, i16(500))) is none
   expect period_of(Voice { hz: 62.0 }.sing(2048)) is none
 }

@@ -1,6 +1,4 @@
-import ./verdict { Intonation }
-
-fn at(center: Cents) -> Intonation { Intonation { center, drift: none } }
+import ./helpers { at }
 
 // Each singer is given as their place and their cents.
 fn section(center: Cents?, singers: [(Int, Int)]) -> Section {

@@ -184,7 +184,7 @@ test "a wide vibrato is reported without gaps, and averages to its center" {
   expect (cents.sum() / 34.0 + 15.0).abs() < 2.0
 }
 
-test "so is an operatic one, which spans more than a whole tone" {
+test "a vibrato that spans over a whole tone is reported without gaps, and averages to its center" {
   voice = Voice { hz: detuned(220.0, -15.0), vibrato_cents: each(105.0, 120.0, 150.0) }
   reports = track(voice.sing(62 * 642), size: 642)  // Four cycles of it follow the settling.
   cents = reports.filter_map(report => if report is :sung(pitch) { pitch.cents } else { none })
@@ -250,25 +250,25 @@ test "an alto's breathy entry isn't put an octave down" {
   expect reports[20..23].all(report => is_near(report, -21.1, 3.0))
 }
 
-test "nor is it with other breaths, or in blocks of other sizes" {
+test "an alto's breathy entry isn't put an octave down with any of 20 breaths, in 3 block sizes" {
   size = each(642, 1024, 2048)
   reports = track(Entry { ..alto_entry, seed: u32(each(1..21)) }.sing(), 65, size: size)
   expect strays(reports, -21.1, 25.0) == []
   expect reports[40_800.ceil_div(size)..].all(report => report is :sung(_))  // From 0.85 seconds.
 }
 
-test "nor is a soprano's slower one" {
+test "a soprano's slow, breathy entry isn't put an octave down" {
   reports = track(soprano_entry.sing(), 72, soprano)
   expect strays(reports, -17.5, 25.0) == []
   expect reports[59..70].all(report => report is :sung(_))
 }
 
-test "nor is a soprano who stays breathy" {
+test "a soprano who stays breathy isn't put an octave down" {
   entry = Entry { ..soprano_entry, swell_seconds: 0.3, final_breath: 900.0, seconds: 1.0 }
   expect strays(track(entry.sing(), 72, soprano, 2048), -17.5, 50.0) == []
 }
 
-test "an alto who is as breathy, but whose octave is plain, doesn't wait" {
+test "an alto who stays breathy, but whose octave is plain, doesn't wait" {
   entry = Entry {
     hz: 435.0,
     resonance_hz: 850.0,
@@ -374,7 +374,7 @@ test "a voice whose octave is plain doesn't wait, despite a vibrato or a hiss" {
   expect spelled(track(voice.sing(12 * block_size))) == ".....#######"
 }
 
-test "nor does a clean one at the lowest sample rate" {
+test "a clean voice doesn't wait at the lowest sample rate" {
   voice = Voice { hz: each(690.0, 720.0, 735.0), timbre: each(Timbre.all), sample_rate: 18_000 }
   settings = Settings { ..alto, sample_rate: 18_000 }
   expect spelled(track(voice.sing(4 * block_size), a3, settings)) == "..##"

@@ -1,3 +1,4 @@
+import ./helpers { at }
 import ./model
 
 // A block lasts a tenth of a second here, so the entry and the ending are 2 pitches each, and 7
@@ -20,35 +21,34 @@ fn withheld(cents: Cents, blocks: Size) -> List<Sound> {
   List.filled(blocks, Sound.settling(cents))
 }
 
-// These are too far from any pitch to count.
-fn settling(blocks: Size) -> List<Sound> { withheld(700, blocks) }
+// These are withheld too, but are too far from any pitch to count.
+fn stray(blocks: Size) -> List<Sound> { withheld(700, blocks) }
 
 fn silent(blocks: Size) -> List<Sound> { List.filled(blocks, Sound.silent) }
 fn unvoiced(blocks: Size) -> List<Sound> { List.filled(blocks, Sound.unvoiced) }
-fn at(center: Cents, drift: Int? = none) -> Intonation { Intonation { center, drift } }
 
 test "any sound counts toward a note's length" {
   expect verdict_on(each([], silent(7))) == :resting
   expect verdict_on(unvoiced(1)) == :too_short
   expect verdict_on(sung(0, 6) + silent(each(0, 1))) == :too_short
-  expect verdict_on(unvoiced(1) + settling(1) + sung(0, 5)) == :in_tune(at(0))
+  expect verdict_on(unvoiced(1) + stray(1) + sung(0, 5)) == :in_tune(at(0))
 }
 
 test "the entry is the first pitches, whenever they come" {
-  expect verdict_on(settling(3) + sung(-200, 1) + unvoiced(1) + sung(-100, 1) + sung(0, 3))
+  expect verdict_on(stray(3) + sung(-200, 1) + unvoiced(1) + sung(-100, 1) + sung(0, 3))
     == :in_tune(at(0))
   expect verdict_on(sung(-200, 3) + sung(0, 4)) == :flat(at(-40))
 }
 
 test "a quarter of the sound has to be kept, which the entry and a slip aren't" {
-  expect verdict_on(settling(7) + sung(0, 5)) == :in_tune(at(0))
-  expect verdict_on(settling(8) + sung(0, 5)) == :unclear
-  expect verdict_on(settling(7) + sung(0, 4) + sung(1200, 1)) == :unclear
+  expect verdict_on(stray(7) + sung(0, 5)) == :in_tune(at(0))
+  expect verdict_on(stray(8) + sung(0, 5)) == :unclear
+  expect verdict_on(stray(7) + sung(0, 4) + sung(1200, 1)) == :unclear
 }
 
 test "there's no pitch in range only if over half of the sound is unvoiced, and too little is kept" {
-  expect verdict_on(unvoiced(4) + settling(4)) == :unclear
-  expect verdict_on(unvoiced(5) + settling(4)) == :no_pitch_in_range
+  expect verdict_on(unvoiced(4) + stray(4)) == :unclear
+  expect verdict_on(unvoiced(5) + stray(4)) == :no_pitch_in_range
   expect verdict_on(unvoiced(7) + sung(0, 5)) == :in_tune(at(0))
 }
 
@@ -59,8 +59,8 @@ test "a wrong note is over 75 cents away, on either side" {
 }
 
 test "a drift needs two seconds of held pitches, and gaps don't count toward those" {
-  expect verdict_on(sung(0, 12) + settling(5) + sung(-8, 11)) == :in_tune(at(-4))
-  expect verdict_on(sung(0, 12) + settling(5) + sung(-8, 12)) == :in_tune(at(-4, -8))
+  expect verdict_on(sung(0, 12) + stray(5) + sung(-8, 11)) == :in_tune(at(-4))
+  expect verdict_on(sung(0, 12) + stray(5) + sung(-8, 12)) == :in_tune(at(-4, -8))
 }
 
 test "each second of a drift has its own median" {
@@ -73,7 +73,7 @@ test "estimates that were withheld between pitches count toward the center and t
   expect verdict_on(sung(0, 17) + withheld(-30, 5) + sung(0, 7)) == :in_tune(at(-6, -10))
 }
 
-test "those before the held pitches or after the last one don't count" {
+test "estimates that were withheld before the held pitches, or after the last, don't count" {
   expect verdict_on(withheld(90, 2) + sung(0, 1) + withheld(90, 2) + sung(0, 6) + withheld(90, 2))
     == :in_tune(at(0))
 }
@@ -83,7 +83,7 @@ test "withheld estimates don't make up for too few pitches" {
 }
 
 test "a note is unclear if its swing, times the share that it missed, is over 4 cents" {
-  missed = each(silent(1), unvoiced(1), settling(1), silent(50))
+  missed = each(silent(1), unvoiced(1), stray(1), silent(50))
   expect verdict_on(sung(40, 7) + missed + sung(-40, 7)) == :in_tune(at(0))
   expect verdict_on(sung(41, 7) + missed + sung(-41, 7)) == :unclear
 }
@@ -108,8 +108,8 @@ test "the ending is the last pitches and their gaps, whatever follows" {
 
 test "the ending's pitches count toward the quarter that's needed, whatever they are" {
   note = sung(0, 10) + sung(each(0, 1200), 2)
-  expect verdict_on(settling(28) + note) == :in_tune(at(0))
-  expect verdict_on(settling(29) + note) == :unclear
+  expect verdict_on(stray(28) + note) == :in_tune(at(0))
+  expect verdict_on(stray(29) + note) == :unclear
 }
 
 type Near = Int where -90 <= it <= 90
