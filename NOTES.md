@@ -5,8 +5,8 @@
 2. A singer is never reported at a pitch outside their declared range.
 3. A block that's below the gate is reported as silent, never as a pitch.
 4. The calls on the audio thread never allocate or free memory, however long the note. They are analysing a block, starting a note, passing samples, setting the gate and asking for a verdict or a level. Analysing a block never panics either.
-5. A breathy or quiet onset isn't reported an octave out: no pitch is reported until the estimate has settled, or while its octave is in doubt. README.md gives the limits of that.
-6. A flat singer is shown as flat, by the right number of cents, once any breath has cleared. A rough voice whose octave is in doubt may get no pitch. A vibrato is judged by its whole swing or gets no center, whatever interrupts it, within the limits that README.md gives.
+5. A breathy or quiet onset isn't reported an octave out: no pitch is reported until the estimate has settled, or while its octave is in doubt. LIMITS.md gives the limits of that.
+6. A flat singer is shown as flat, by the right number of cents, once any breath has cleared. A rough voice whose octave is in doubt may get no pitch. A vibrato is judged by its whole swing or gets no center, whatever interrupts it, within the limits that LIMITS.md gives.
 7. A block with a bad size or target note is refused, and changes nothing. So is a note with a bad target, a gate that isn't from 0 to 32,768, and passing samples or asking for a verdict or a level before any note.
 8. A verdict depends only on the settings, tolerance, target and samples of its note, however they were split. Asking for a verdict or a level changes nothing.
 9. A singer with too little clear pitch is never given a center, and never moves the section's.
@@ -43,7 +43,7 @@
 
 ### Blocks
 - Each block is analysed by itself, and the running update is the one from each lag to the next.
-- A singer outside the declared range is unvoiced, apart from the limits that README.md gives.
+- A singer outside the declared range is unvoiced, apart from the limits that LIMITS.md gives.
 - A block's level is its root mean square about its own mean, so a DC offset doesn't count. With a gate of 0, nothing is silent.
 - A block is unvoiced if more than about a quarter of its power doesn't repeat.
 - A dip is deep enough if its floor is at most 1.1 times the deepest one's, plus 0.04, on a curve where noise is 1.

@@ -1,5 +1,5 @@
-// Notes whose verdicts could mislead a director. The documents give each of these as a limit, so
-// mend those if an answer here changes.
+// Notes whose verdicts could mislead a director. LIMITS.md gives each of these, and README.md most,
+// so mend those if an answer here changes.
 
 import math { tau }
 import ./choirpitch { Listener, Settings, Verdict }

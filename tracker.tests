@@ -300,7 +300,7 @@ test "a strong second harmonic with no breath doesn't wait" {
 
 // Any note of a tenor's, an alto's or a soprano's, with breath that's strongest anywhere from an
 // octave below it to its third harmonic. The seeds are fixed, since noise can always mimic a tone
-// for a moment. README.md says how often that happens.
+// for a moment. LIMITS.md says how often that happens.
 test "whatever the color of the breath, an entry is reported in its own octave or not at all" {
   var rng = random.new(each(0..150))
   tenor = Settings { ..alto, lowest_hz: 110, highest_hz: 520 }
@@ -403,7 +403,7 @@ test "a rough voice is reported in its own octave or not at all" {
   expect heard_from(throat, settings, rng.below(1000)).all(off => (off else 0.0).abs() < 100.0)
 }
 
-// This is a limit that README.md gives. Uneven puffs ring the vowel's first resonance, which here
+// This is a limit that LIMITS.md gives. Uneven puffs ring the vowel's first resonance, which here
 // is about an octave below the note, just as breath would.
 test "a voice that's far above its vowel's first resonance gets no pitch while its puffs are uneven" {
   throat = Throat { hz: 662.0, vowel: :ee, jitter: 0.005, shimmer: 0.08 }
@@ -418,7 +418,7 @@ fn held_with(voice: Voice, other: Voice, decibels: F64) -> Report {
   track(List.filled_by(near.size, i => near[i] + far[i]))[5]
 }
 
-// The next three are limits that README.md gives. The first two are one threshold, from each side.
+// The next three are limits that LIMITS.md gives. The first two are one threshold, from each side.
 test "a neighbor's note in the microphone is ignored if it's faint, and else can lower the octave" {
   neighbor = Voice { hz: each(220.0, 660.0) }
   expect is_near(held_with(Voice { hz: 440.0 }, neighbor, 20.0), 1200.0, 10.0)

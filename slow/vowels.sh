@@ -1,5 +1,5 @@
 #!/bin/sh
-# Surveys 3,200 vowels with a vibrato, and prints the counts that README.md gives. Run it in the
+# Surveys 3,200 vowels with a vibrato, and prints the counts that LIMITS.md gives. Run it in the
 # package's folder.
 set -eu
 

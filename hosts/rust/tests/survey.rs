@@ -1,5 +1,5 @@
 //! Counts how often a tracker gets the octave wrong, on thousands of synthetic notes with fixed
-//! seeds. README.md gives the counts.
+//! seeds. LIMITS.md gives the counts.
 //!
 //! Each test fails if its rate gets worse. Run with `--nocapture` to see the counts.
 mod singers;

@@ -9,6 +9,7 @@ use std::thread;
 use stet_choirpitch::{Report, Settings, Verdict};
 
 const AH: [f64; 3] = VOWELS[0];
+const EE: [f64; 3] = VOWELS[2];
 const OH: [f64; 3] = VOWELS[3];
 
 fn verdict_on_vowel(range: Range, note: Vowel) -> Verdict {
@@ -176,7 +177,7 @@ fn any_vowels_vibrato_is_seldom_misjudged_or_refused() {
     survey(50);
 }
 
-/// README.md gives these counts.
+/// LIMITS.md gives these counts.
 #[test]
 #[ignore = "slow/vowels.sh runs this"]
 fn the_counts_for_3200_vowels() {
@@ -188,7 +189,7 @@ fn the_counts_for_3200_vowels() {
     }
 }
 
-/// This is a limit that README.md gives. The echo bends the estimates themselves.
+/// This is a limit that LIMITS.md gives. The echo bends the estimates themselves.
 #[test]
 fn an_echo_can_still_skew_a_high_voices_wide_vibrato() {
     let note = Vowel {
@@ -205,4 +206,19 @@ fn an_echo_can_still_skew_a_high_voices_wide_vibrato() {
         matches!(&verdict, Verdict::Flat(sung) if sung.center >= -25),
         "{verdict:?}"
     );
+}
+
+/// This is a limit that LIMITS.md gives. The singer is in tune.
+#[test]
+fn heavy_breath_can_put_a_short_notes_center_out() {
+    let note = Vowel {
+        target: 56,
+        center: 0,
+        cents_each_way: 40.0,
+        hz: 5.5,
+        formants: EE,
+        extra: Extra::Breath(10.0),
+        seconds: 1.2,
+    };
+    assert_eq!(center_of(&verdict_on_vowel(ALTO, note)), Some(20));
 }
