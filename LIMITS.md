@@ -1,5 +1,5 @@
 # Limits
-This page says when an answer can be wrong or missing, and how often it was. [README.md](README.md) has the limits that matter most, and explains the words that are used here. All of the voices were synthetic.
+This page says when an answer can be wrong or missing, and how often it was. [README.md](README.md) has the limits that matter most, and explains a verdict's words. [TRACKER.md](TRACKER.md) explains the reports on single blocks, and [NOTES.md](NOTES.md) has the exact rules. All of the voices were synthetic.
 
 ## Verdicts
 - **A vibrato of up to 150 cents each way, held for two seconds or more, gets a center within 10 cents or none, but for about one in 700.** Nearly all of those have an echo and over 90 cents each way, which bends the estimates themselves. The worst that we found was a soprano's, 22 cents out. That's with breath no louder than 15 dB below the voice, and with no neighbor.

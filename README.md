@@ -1,181 +1,151 @@
 # choirpitch
-Tells a Rust rehearsal app who's flat on a held note. From each singer's 16-bit samples it gives a verdict, such as "flat, by 24 cents", "resting" or "unclear". It then shows where each singer sits in the section.
+This library tells a choir director who is flat on a held note. Each singer wears a headset microphone, and a Rust rehearsal app passes the library their 16-bit samples, with the note that the score expects. The library gives each singer a verdict, such as "flat, by 24 cents" or "resting", and shows where each one sits in the section. A cent is a hundredth of a semitone.
 
-It finds each block's period from its difference function, takes the shortest one whose dip is deep enough, and refines it between samples.
-
-## Try it
+## Get a section's verdicts
+Build the crate from the top of this project. The second command runs a small demo.
 ```sh
 stet release choirpitch.stet --lib rust -o dist/rust
 cargo run --release --manifest-path hosts/rust/Cargo.toml
 ```
-Four synthetic altos hold an A:
-```text
-Ada   in tune   +3 cents, drift +0
-Bea   flat     -24 cents, drift +0
-Cleo  sharp    +15 cents, drift +0
-Dora  resting
-
-The section is at +3 cents. From there:
-Bea   -27
-Ada    +0
-Cleo  +12
-```
-
-## Use it
-Add `stet_choirpitch = { path = "dist/rust" }` to your dependencies, and make one listener for each singer.
+In your own app's Cargo.toml, add the dependency `stet_choirpitch = { path = "dist/rust" }`, with the path from there to that folder. Then make one listener for each singer.
 ```rust
+use std::f64::consts::TAU;
 use stet_choirpitch::{Listener, Section, Settings, Verdict, DEFAULT_TOLERANCE};
 
+// A second of a steady tone stands in for a microphone.
+fn microphone(hz: f64) -> Vec<i16> {
+    (0..48_000)
+        .map(|i| (8000.0 * (TAU * hz * f64::from(i) / 48_000.0).sin()) as i16)
+        .collect()
+}
+
 fn main() -> Result<(), Box<dyn std::error::Error>> {
-    // Before the audio starts: the sample rate, the voice's range in Hz, and a tolerance in cents.
-    let mut alto = Listener::new(&Settings::with_defaults(48_000, 160, 750), DEFAULT_TOLERANCE)?;
-    let microphone: Vec<i16> = (0..48_000)
-        .map(|i| (8000.0 * (f64::from(i) * std::f64::consts::TAU * 217.0 / 48_000.0).sin()) as i16)
-        .collect();
+    // These are the sample rate, and the lowest and highest Hz of the singers' range.
+    let alto = Settings::with_defaults(48_000, 160, 750);
+    let singers = [("Ada", 220.0), ("Bea", 217.0), ("Cleo", 222.0)];
 
-    // On the audio thread, with the MIDI note that the score expects. 57 is the A at 220 Hz.
-    alto.start_note(57)?;
-    for samples in microphone.chunks(128) {
-        alto.hear(samples)?;
+    let mut verdicts = Vec::new();
+    for (name, hz) in singers {
+        let mut listener = Listener::new(&alto, DEFAULT_TOLERANCE)?;
+        listener.start_note(57)?; // The target is MIDI note 57, the A at 220 Hz.
+        for samples in microphone(hz).chunks(128) {
+            listener.hear(samples)?;
+        }
+        let verdict = listener.verdict()?;
+        println!("{name}: {verdict:?}");
+        verdicts.push(verdict);
     }
-    let verdict = alto.verdict()?;
-    assert!(matches!(&verdict, Verdict::Flat(sung) if sung.center == -24));
+    assert!(matches!(&verdicts[1], Verdict::Flat(sung) if sung.center == -24));
 
-    // Off the audio thread, with every singer's verdict.
-    let section = Section::of(&[Verdict::Resting, verdict])?;
-    assert_eq!((section.center, section.singers[0].place), (Some(-24), 1));
+    let section = Section::of(&verdicts)?;
+    let flattest = &section.singers[0];
+    println!("{} is {} cents from the section.", singers[flattest.place].0, flattest.cents);
+    assert_eq!((section.center, flattest.place), (Some(0), 1));
     Ok(())
 }
 ```
-A note can have any length, its samples can come in pieces of any size, and you can ask for the verdict at any time. It's the first of these that applies.
+It prints this:
+```text
+Ada: InTune(Intonation { center: 0, drift: None })
+Bea: Flat(Intonation { center: -24, drift: None })
+Cleo: Sharp(Intonation { center: 16, drift: None })
+Bea is -24 cents from the section.
+```
+A note can have any length, its samples can come in pieces of any size, and you can ask for the verdict at any time. Call `start_note` again for each new note. If the choir doesn't tune to an A of 440 Hz, set `a4_hz` in the settings.
 
-| Verdict | When |
+Make the listeners before the audio starts. On the audio thread you can call `start_note`, `hear`, `verdict`, `intonation`, `level` and `set_gate`, which never use the heap. `Section::of` does use it, and so does making or dropping a listener, or printing or boxing an error. Link a crate from `stet release`, since one from `stet build` uses the heap on each thread's first call. A second of one singer's samples takes a millisecond or two.
+
+## What a verdict means
+A listener cuts a note into short *blocks*, which last 13 ms each for these altos. A block is silent if it's quieter than the *gate*, a loudness that you can set. The listener estimates how high each other block is, and an estimate becomes a *pitch* once it has been steady for a tenth of a second and its octave is plain. That wait keeps a breathy start from being heard an octave out.
+
+Singers scoop into a note and fall away from it. So the first 0.2 seconds of pitches, the *entry*, are left out. So are the last 0.2, the *ending*, once the note is about 1.3 seconds long. The pitches in between are *held*.
+
+The note's *center* is the mean of its held pitches, in cents above the target. It leaves out any *slip*, which is a pitch that's over 300 cents from their median. It also counts nearby estimates that didn't become pitches, so that a vibrato is judged by its whole swing. With two seconds of held pitches, a note also has a *drift*. That's the last second's center less the first's, so it's negative if the note sags.
+
+A note gets the first of these verdicts that applies. The last four have a center, which `verdict.intonation()` returns with any drift.
+
+| Verdict | When it's given |
 |-|-|
-| `Resting` | Every block is below the gate. |
-| `TooShort` | There's under 0.7 seconds of sound. |
-| `NoPitchInRange` | Under a quarter of the sound has a pitch, apart from the entry and any slips, and over half has no pitch in the singer's range. |
-| `Unclear` | Under a quarter has such a pitch, or too much of a vibrato's swing was missed. |
+| `Resting` | Every block is silent. |
+| `TooShort` | There are under 0.7 seconds of sound. |
+| `NoPitchInRange` | Under a quarter of the sound has a pitch, apart from the entry and any slips, and over half has none in the singer's range. |
+| `Unclear` | Under a quarter has such a pitch, or too much of a vibrato was missed. |
 | `WrongNote` | The center is over 75 cents from the target. |
-| `Flat`, `Sharp` | It's beyond the tolerance, which is from 1 to 50 cents. `DEFAULT_TOLERANCE` is 10. |
-| `InTune` | Otherwise. |
+| `Flat` or `Sharp` | The center is beyond the listener's tolerance. That can be from 1 to 50 whole cents, and is 10 by default. |
+| `InTune` | The center is within the tolerance. |
 
-- **The center** is the mean of the note's held pitches, in cents above the target. It leaves out the entry, which is their first 0.2 seconds, where singers scoop. It also leaves out the ending, and any slip of over 300 cents from the median of the rest. Only the last three rows have one, which `verdict.intonation()` returns.
-- **The ending** is the last 0.2 seconds of pitches, where singers fall away or move on early. A note only has one once it has a second of pitches after its entry, which takes about 1.3 seconds of singing. **A shorter note has no ending,** so all of its end counts. In mid-note the latest pitches are taken as the ending, and they count again once more have followed.
-- **A vibrato is judged by its whole swing.** Breath, an echo or a vowel can make a tracker withhold its pitch at one point in each cycle. So the center also counts the estimates that were withheld between two pitches, if they're within 300 cents of the first. Any other block between them is missed. A gap that misses a tenth of a second is a break, which counts as missing just that long, and whose estimates are left out.
-- **A note is unclear if the time that it missed, over the time that counts, times its swing, is over 4 cents.** The swing is its pitches' mean distance from the center. So a vibrato of 100 cents each way can miss about 6%, and a steady note keeps its center through breaks.
-- **The drift** comes with it after two seconds of held pitches, not counting the ending. It's the last second's center less the first's, so a note that sags has a negative one.
-- **A section's center** is the median of its singers' centers. `singers` lists those who have one, flattest first, each with their index in the input and their cents from the section's center.
-- **Settings** also has `gate`, a root mean square in sample units (100, about -50 dBFS), and `a4_hz` (440). Set the gate above what a resting singer's microphone picks up, or they can get a verdict on a neighbor's note. A sound check, below, finds how high. Declare a range that reaches below any note that will be sung.
-- **On the audio thread,** only call `start_note`, `hear`, `set_gate`, `level`, `verdict` and `intonation`, or a tracker's `analyse` and `min_block_size`. `Section::of` uses the heap, and so do making or dropping a listener or a tracker, printing and boxing an error. Link a crate from `stet release`, since one from `stet build` uses the heap on each thread's first call.
-- **Speed.** On one x86-64 server core, a second of an alto's samples took about 1 ms, and a bass's about 2. Starting a note took about 10 µs, and a verdict 15 to 20.
+A section's center is the median of its singers' centers. Its `singers` are those who have a center, flattest first. Each comes with their `place` among all the verdicts, counting from 0, and their `cents` from the section's center. [NOTES.md](NOTES.md) has the finer rules.
 
-### A sound check
-Have one singer rest while the others sing, and then set that singer's gate to twice the level, or the default if that's more. The audio can keep running.
+## Set the gate with a sound check
+A resting singer's microphone still picks up their neighbors, and they get a neighbor's verdict unless the gate shuts that out. The gate is a root mean square in the samples' units, from 0 to 32,768. Its default is 100, or about -50 dBFS.
+
+Have one singer rest while the others sing. Then ask for the *level*, which is the loudness of the note's loudest whole block so far, rounded down. Set that singer's gate to twice the level, or to the default if that's more, and start a new note. The gate holds for that listener's later notes, until you set it again.
 ```rust
 use stet_choirpitch::{Listener, Settings, Verdict, DEFAULT_TOLERANCE};
 
 fn main() -> Result<(), Box<dyn std::error::Error>> {
-    let defaults = Settings::with_defaults(48_000, 160, 750);
-    let mut alto = Listener::new(&defaults, DEFAULT_TOLERANCE)?;
+    let alto = Settings::with_defaults(48_000, 160, 750);
+    let mut listener = Listener::new(&alto, DEFAULT_TOLERANCE)?;
     let neighbor: Vec<i16> = (0..48_000)
-        .map(|i| (300.0 * (f64::from(i) * std::f64::consts::TAU * 217.0 / 48_000.0).sin()) as i16)
+        .map(|i| (300.0 * (std::f64::consts::TAU * 217.0 * f64::from(i) / 48_000.0).sin()) as i16)
         .collect();
 
     // The singer rests, and gets their neighbor's verdict.
-    alto.start_note(57)?;
-    alto.hear(&neighbor)?;
-    assert!(matches!(alto.verdict()?, Verdict::Flat(_)));
+    listener.start_note(57)?;
+    listener.hear(&neighbor)?;
+    assert!(matches!(listener.verdict()?, Verdict::Flat(_)));
 
-    let gate = (2 * alto.level()?).max(defaults.gate);
-    alto.set_gate(gate)?;
+    listener.set_gate((2 * listener.level()?).max(alto.gate))?;
 
     // From the next note on, the neighbor is shut out.
-    alto.start_note(57)?;
-    alto.hear(&neighbor)?;
-    assert_eq!(alto.verdict()?, Verdict::Resting);
+    listener.start_note(57)?;
+    listener.hear(&neighbor)?;
+    assert_eq!(listener.verdict()?, Verdict::Resting);
     Ok(())
 }
 ```
-- **`level`** is that of the note's loudest whole block so far, silent or not, in the gate's units and rounded down. It's 0 with no whole block, and is refused before any note. One cough raises it, so check again after one.
-- **`set_gate`** takes a number from 0 to 32,768 at any time, and refuses any other. So this check is refused at a level of over 16,384, where the microphone needs moving or turning down.
-- **Start a new note after setting the gate.** A note that already has a whole block keeps the gate that it had, so that its verdict doesn't depend on when you made the call. All later notes get the new one.
+One cough raises the level, so check again after one. If the level is over 16,384, twice that is refused, and the microphone needs moving or turning down.
 
-### Single blocks
-For a live needle, a tracker reports on each block. A listener has one inside it, and gives it blocks of the smallest size.
-```rust
-use stet_choirpitch::{Report, Settings, Tracker};
+To show a live needle, use a `Tracker`, which reports on each block. [TRACKER.md](TRACKER.md) shows how.
 
-fn main() -> Result<(), Box<dyn std::error::Error>> {
-    // Before the audio starts: the sample rate, and the voice's range in Hz.
-    let mut alto = Tracker::new(&Settings::with_defaults(48_000, 160, 750))?;
-    let microphone: Vec<i16> = (0..8192)
-        .map(|i| (8000.0 * (f64::from(i) * std::f64::consts::TAU * 217.0 / 48_000.0).sin()) as i16)
-        .collect();
+## When a verdict can mislead
+- A neighbor on another note, 10 to 12 dB fainter, can give a believable center that's 18 cents out, even after a sound check. One who's a fifth above or an octave below can put the singer an octave down.
+- Noise or a neighbor before a note counts against it. Noise can leave the note with no center, and a neighbor uses up its entry, so that a scoop makes it flat.
+- A raised gate also shuts out the singer's own soft notes, which are then called resting.
+- Hum below the gate can put a quiet start or a very soft note an octave up.
+- A singer who leaves the range partway is judged on the rest of the note. So give the range room at both ends.
+- A slip can show as a huge drift. A note whose first second is an octave down can be in tune, with a drift of 1,200.
+- Heavy breath can put a center out. Of 240 vowels of 1.2 seconds, with vibratos of up to 40 cents and breath about 10 dB fainter, 137 got a center, and 16 of those were over 10 cents out.
+- A wide vibrato doesn't even out over a short note. At 100 cents each way, the center can be about 18 cents out after 0.7 seconds, and 5 after two.
 
-    // For each block, with the MIDI note that the score expects. 57 is the A at 220 Hz.
-    for block in microphone.chunks_exact(1024) {
-        match alto.analyse(block, 57)? {
-            Report::Sung(pitch) => println!("{:+.0} cents", pitch.cents), // -24 cents
-            Report::Settling | Report::Unvoiced | Report::Silent => {}
-        }
-    }
-    Ok(())
-}
-```
-- **Blocks** follow one another without overlapping, and have at least `min_block_size()` samples. At 48 kHz that's 642 for a range down to 160 Hz, and 1,576 for one down to 65 Hz.
-- **Speed.** On one x86-64 server core, a block of 2,048 samples, which lasts 43 ms, took about 75 µs for a bass and 35 µs for a soprano. hosts/rust/examples/timing.rs measures that.
-
-NOTES.md has the exact rules.
-
-## Limits
-[LIMITS.md](LIMITS.md) says when an answer can be wrong, and how often it was.
+[LIMITS.md](LIMITS.md) has these and the other limits in detail, and counts how often answers were wrong.
 
 ## What's proved
-These rules are about the library's own pitches and estimates. **It isn't proved that those match what was sung, so nor is it that an in-tune singer is called in tune.** That the rules find a vibrato's center, or refuse it when they can't, is only tested.
+Stet's compiler proves these rules for every input. They're about the library's own estimates. **It isn't proved that those match what was sung,** so it isn't proved that an in-tune singer is called in tune.
 
-**Verdicts**
-- A verdict follows the rules in NOTES.md for cutting a note into blocks, finding its center and its drift, refusing one that missed too much of its swing, and choosing the verdict. The blocks get the reports that a new tracker would give them.
-- So two listeners with the same settings and tolerance give a note the same verdict, whatever they heard before, however its samples were split and whenever it was asked for.
-- A singer only gets a center if 0.7 seconds of blocks sound, and at least a quarter of those have a pitch.
-- A singer who gets a center is in tune if all their held pitches, and the mean of the estimates that count between each two, are within the tolerance. If those are all too low they're flat or on a wrong note, and if all too high, sharp or on a wrong note.
-- Two notes that differ only in their endings never get different centers or drifts, whatever comes between or after an ending's pitches. But an ending's blocks are still sound, so they can decide whether a note has a center.
-- Once it's made, a listener refuses a target that isn't a MIDI note, a gate that isn't from 0 to 32,768, and samples or a request for a verdict or a level before any note. It refuses no others, and a refusal changes nothing.
-- Starting a note, passing samples and asking for a verdict never allocate or free, and always end. Asking never panics. The other two could only panic after 2^56 blocks, which is over 200,000 years, or if an estimate's cents fell outside the room that a listener keeps for the singer's range. That's checked before each is counted. That it never happens is only tested, since it rests on the logarithm.
-- A section lists each singer who has a center, once and in the right order, with their cents from its own. That's the median of those singers' centers, so nobody else can move it.
+**Verdicts.** A verdict, its center and its drift follow the rules above and in NOTES.md. They don't depend on earlier notes, on how the samples were split, or on when you asked before. A singer only gets a center if there are 0.7 seconds of sound, and a quarter of it has a pitch. One who gets a center is in tune if all their held pitches, and the estimates that count with them, are within the tolerance. An ending never moves a center or a drift, though it can decide whether there is one. A section lists each singer who has a center, once and in order, and nobody else can move its own.
 
-**Sound checks**
-- A note's level is the highest gate that any of its whole blocks opens, or 0 if it has none. It's the same whatever the note's gate is.
-- Sung again, a note is resting with any gate that's over its level. With any other it isn't, if it has a whole block. One more than a level is always a gate that can be set.
-- A new gate holds for all later notes until it's set again, and changes no other setting. A note that's under way gets the verdict that it would have had with one gate all along: the old one if it had a whole block, and otherwise the new.
-- Setting the gate and asking for the level never allocate, free or panic, and always end. Asking can't change the listener.
+**Sound checks.** Sung again, a note is resting with any gate that's over its level. With any other it isn't, if it has a whole block. A note is judged by one gate, whenever you set a new one.
 
-**Settings and blocks**
-- Settings whose numbers are within their limits are refused if the range is empty or the sample rate is under 24 times its top, and only then.
-- `min_block_size()` is two of the range's longest periods, each rounded up, plus six samples and at most an eighth of a period. So at up to 48 kHz, 2,048 samples are enough for any voice down to 50 Hz.
-- A block is refused only if it's under `min_block_size()` or over 2^30 samples, or its target isn't a MIDI note. Such a block is always refused, and changes nothing.
-- Analysing a block never allocates, frees or panics, and always ends.
-- A block is reported as silent if its level is below the gate, and only then.
+**Blocks.** A block is reported as silent if it's below the gate, and only then. The period of the sound is found from a *difference function*, which says how unlike itself the block is after each delay. The fast way of computing that gives exactly the plain sum, and the target plays no part in finding the period. The search takes the shortest period whose dip in that function is deep enough, assuming that each dip's depth is a number. A block gets a pitch just when its estimates have settled and its octave isn't in doubt, by the rules in NOTES.md, and nothing that came before can hold that up for good. A reported pitch is within the singer's range, which the library checks on every call.
 
-**The period**
-- The running update gives exactly the difference function that's summed sample by sample.
-- The period comes from the block and the settings alone. The target plays no part in it, or in whether a block is silent or unvoiced, and nor do earlier blocks.
-- The search finds a dip if any leaves at most a quarter of the sound unexplained, and picks the shortest period whose dip is deep enough. Measuring a dip's depth is only tested, and the proof assumes that it gives a number.
-- Refining leaves the period, to the nearest sample, within 7.5% or three samples of that dip. It only gives up if the dip is that close to the shortest or longest period that's searched. Its accuracy is only tested.
-- A reported period lies within the singer's range. The library checks that on every call. A block above the gate is unvoiced if the search gives no period in that range, and only then.
+**Refusals.** Once it's made, a listener or a tracker only refuses a bad target, gate or block size, or a request that needs a note before any has started. A refusal changes nothing.
 
-**The report**
-- `hz` is the sample rate over the period, and `cents` is 1200 × log2(`hz` / `a4_hz`) - 100 × (target - 69). The logarithm itself is only tested, so the sign and size of the cents are too.
-- A block's octave is found to be in doubt exactly when the rule in NOTES.md says so. Such a block never gets a pitch. That the rule catches breath is only tested.
-- A run is a series of blocks that are neither silent nor unvoiced, have one target, and are all within a minor third. A block gets a pitch if its run has gone on for a tenth of a second since its first block, and for a twentieth since any block in doubt, and only then. Both times count the block itself.
-- So a pitch always waits after a silent or unvoiced block or a new target, and pitches for two blocks in a row, with one target, are within a minor third.
-- A vibrato that starts from a rest gets a pitch for every block after that first wait, as long as its estimates stay within 150 cents each way, and no block is silent, unvoiced or in doubt. A real one can have such blocks. That its reports average to its center is only tested, and isn't always so.
-- A tracker can't get stuck. Whatever it has heard, if a block above the gate has a period in range and no doubt, repeating it for a tenth of a second gets a pitch.
+**The audio thread.** Starting a note, hearing samples, setting the gate, asking for a verdict or a level, and analysing a block never allocate or free memory, and always end. Only the first two could ever panic. That would take a note of 200,000 years, or a logarithm so faulty that it put an estimate's cents outside the singer's range.
 
 ## What's only tested
-That a sung note has the dips that the search looks for, and so that it gets a pitch, in the right octave and with the right cents. The tests use synthetic voices: sums of harmonics with white and colored breath, and pulses through five vowels with jitter and shimmer. The thresholds were chosen on the first kind, and nobody has tried them on recordings. At 48 kHz, clean ones come within 2 cents from 69 to 1,350 Hz. Breath or jitter scatters a single block's estimate by tens of cents, and heavy colored breath by as much as a whole tone, so go by a note's verdict.
+It's only tested that a sung note gets a pitch, in the right octave and with the right cents. The same goes for measuring a dip's depth, for placing a period between samples, for the logarithm behind the cents, for finding a vibrato's center, and for a sound check's shutting out a neighbor.
 
-Verdicts and levels are also tested against a plain model, in model.tests.
+The tests use synthetic voices, and **nobody has tried the library on recordings.** At 48 kHz, clean ones come within 2 cents from 69 to 1,350 Hz. Verdicts and levels are also compared with a plain model.
 
-That twice a sound check's level shuts out a neighbor and lets the singer through is only tested, on steady tones.
+The limits on each setting, on a tolerance and on a center that's passed to a section are checked at run time. The code that connects Rust to the library is only tested, which includes checking that it leaves the heap alone over a ten-minute note.
 
-The limits on each number in the settings, on a tolerance and on a center that's passed to a section are checked at run time. The Rust caller is only tested, by test/hosts.sh, which also checks that a release's calls from Rust leave the heap alone, even over a ten-minute note. Its longest block needs 2 GB of memory.
+## Working on the library
+Run `stet prove --thorough`, and then `stet test --thorough --scripts`. That includes the Rust tests and the examples here, and needs 2 GB of memory for the longest block. slow/vowels.sh runs a longer survey.
+
+Each module imports only those before it in this list, so you can read them in this order.
+1. difference, level, period, octave, settling and tracker turn a block into a report.
+2. cents, count, span, center, tally, queue and window find the center of some pitches in fixed memory.
+3. times, gap, held and verdict turn a note's reports into a verdict.
+4. listener joins those parts, section compares singers, and choirpitch names what's public.
+5. proved has the rules that take several calls to state.

@@ -24,3 +24,7 @@ pub fn sing(note: i64, cents: f64, seconds: usize) -> Vec<i16> {
 #[cfg(doctest)]
 #[doc = include_str!("../../../README.md")]
 struct ReadmeExample;
+
+#[cfg(doctest)]
+#[doc = include_str!("../../../TRACKER.md")]
+struct TrackerExample;
