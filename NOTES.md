@@ -14,32 +14,31 @@
 11. The pitches of a note's ending never move its center or its drift.
 
 ## Other rules
+These add to what SPEC.md and README.md say, and use README.md's words.
+
 ### Verdicts
-- A listener's tolerance is from 1 to 50 whole cents, and 10 by default. Starting a note forgets the last one, even if the target is the same.
+- Starting a note forgets the last one, even if the target is the same.
 - A note is cut into blocks of the smallest size, and each is reported as a new tracker for that note would report it. A part of a block waits for more.
-- A verdict's times are counts of blocks, rounded up. Each pitch, estimate and mean is rounded to whole cents, with halves away from zero.
-- The first 0.2 seconds of a note's pitches are its entry, and the rest are held. But once there's a second of those, the latest 0.2 seconds of them are its ending, and aren't held unless more follow.
-- The held pitches that are within 300 cents of their median, the lower of two middle ones, are kept.
-- A pitch's gap is the blocks since the last pitch. The two make a span, and go together, as entry, held or ending. A `settling` block there has a withheld estimate if that's within 300 cents of the last pitch, and the gap misses any other block, even a silent one.
-- A gap that misses a tenth of a second in all is a break, and its estimates are left out. Those of any other gap each count as their mean, if that's within 300 cents of the median.
-- The center is the mean of the blocks that count, which are those estimates and the kept pitches. The swing is the mean distance of the kept pitches from it.
-- A block sounds unless it's silent, and the verdict is the first of these that applies.
-  1. Resting: no block sounds.
-  2. Too short: under 0.7 seconds of blocks sound.
-  3. The kept pitches and the ending's number under a quarter of the sounding blocks: no pitch in range if over half of those blocks are unvoiced, and otherwise unclear. An ending's pitches count toward that quarter whatever their cents are.
-  4. Unclear: the blocks that the held pitches' gaps miss, times the swing, are over 4 cents for each block that counts. A break misses a tenth of a second, however long it is.
-  5. Wrong note: the center is over 75 cents from the target.
-  6. Flat or sharp: it's beyond the tolerance.
-  7. In tune.
-- The last three give the center. With at least twice one second of held pitches they also give the drift, which is the center of the last second of those less that of the first, each with its own gaps and median. Blocks with no pitch don't count toward those seconds.
-- A section's center is the median of its singers' centers, including those of wrong notes. Of two middle ones it's the one nearer zero, or the lower in a tie. With no centers, there's none.
-- A section lists each singer who has a center, flattest first, with their cents from its center. Ties keep their order. A singer's place in the input counts from 0, and counts those who have no center too.
-- A center is within 20,000 cents of its target, whatever the settings. A section refuses a verdict that the app has made up with one beyond that.
+- A verdict's times are counts of blocks, rounded up. The entry, the ending and a drift's seconds only count blocks that have a pitch. Each pitch, estimate and mean is rounded to whole cents, with halves away from zero.
+- A note has an ending once it has a second of pitches after its entry. In mid-note its latest pitches are the ending, and they're held once more have followed.
+- A held pitch is *kept* unless it's a slip. Of two middle pitches, the median is the lower.
+- A pitch's *gap* is the blocks since the last pitch. The two make a *span*, and go together, as entry, held or ending.
+- A `settling` block in a gap has a *withheld* estimate, if that's within 300 cents of the last pitch. The gap *misses* any other block, even a silent one.
+- A gap that misses a tenth of a second in all is a *break*. It counts as missing just that long, and its estimates are left out. Those of any other gap each count as their mean, if that's within 300 cents of the median.
+- The estimates that *count* are those and the kept pitches, and the center is their mean. The *swing* is the mean distance of the kept pitches from it.
+- The quarter of the sound that a center needs is made up of the kept pitches and the ending's, whatever the ending's cents are.
+- Too much of a vibrato was missed if the blocks that the held pitches' gaps miss, times the swing, are over 4 cents for each estimate that counts.
+- Each of a drift's two seconds has its own gaps and median.
+- A center is within 20,000 cents of its target, whatever the settings.
+
+### Sections
+- A section's median includes the centers of wrong notes. Of two middle ones it's the one nearer zero, or the lower in a tie. With no centers, there's none.
+- Singers who tie keep their order.
+- A section refuses a verdict that the app has made up with a center beyond 20,000 cents.
 
 ### Sound checks
-- A note's level is the highest level of any of its whole blocks so far, silent ones included, rounded down. With no whole block it's 0.
-- A listener's gate can be set at any time, even before its first note. It holds for all later notes until it's set again, and for that listener alone.
-- A note has one gate, which is the last that was set before its first block was whole. Setting the gate never forgets any of a note's samples.
+- A note's level counts its silent blocks too. With no whole block it's 0.
+- A gate can be set at any time, even before the first note. A note has one gate, which is the last that was set before its first block was whole. Setting the gate never forgets any of a note's samples.
 
 ### Blocks
 - Each block is analysed by itself, and the running update is the one from each lag to the next.
@@ -51,7 +50,7 @@
 - A block's octave is in doubt if the curve is under 0.85 at a half or a third of its period, and more than an eighth of what that shorter period leaves unexplained fails to repeat, not counting hiss. The shorter period needn't be in the singer's range, so a breathy note above the range can be `settling` and not unvoiced.
 - A block in doubt is reported as `settling`, and so are later ones until a twentieth of a second has followed it. It still counts toward the tenth of a second.
 - The target doesn't steer the estimate, and may be outside the singer's range. Someone who sings an octave down, within their range, is reported at -1200 cents.
-- Notes are equal-tempered, and a target is a MIDI note from 0 to 127.
+- Notes are equal-tempered, and a target is a MIDI note from 0 to 127. A tracker's pitch has the period in samples, `hz`, which is the sample rate over that, and unrounded `cents`.
 - A range's ends and `a4_hz` are whole numbers from 20 to 20,000 Hz, and a range's bottom is below its top.
 - The sample rate is at most 768 kHz, and at least 24 times the top of the range. Below that, bright voices were put an octave down.
-- A block has at most 2^30 samples, which keeps its sums exact in 64 bits.
+- The smallest block is two of the range's longest periods, each rounded up, plus six samples and at most an eighth of a period. The largest is 2^30 samples, which keeps its sums exact in 64 bits.
